@@ -1,0 +1,90 @@
+// Splits a mailbox into what each delivery wrote, and tells which of them finished.
+import extra/mime
+import ./separator
+
+const line_endings = ascii_set("\r\n")
+
+pub data Delivery { bytes: [u8], flaw: Flaw? }
+
+// Why a delivery is incomplete.
+pub table Flaw | description: Str {
+  no_separator | "it has no whole From line"
+  no_body      | "it ends in its header"
+  no_ending    | "it ends in its body"
+  short_body   | "it's shorter than its Content-Length"
+  open_part    | "its last MIME part isn't closed"
+}
+
+// Returns the deliveries in order. Together they have every byte but the blank lines at the top.
+pub fn split(mailbox: [u8]) -> List<Delivery> {
+  var deliveries = List<Delivery>(), start = mailbox.skip(0, line_endings), at = start
+  while mailbox[at..].find('\n') is some(length) {
+    next_line = at + length + 1
+    if separator.find(mailbox[at..at + length], mailbox[next_line..]) is some(offset) {
+      add(edit deliveries, mailbox[start..at + offset])
+      start = at + offset
+    }
+
+    at = next_line
+  }
+
+  add(edit deliveries, mailbox[start..])
+  deliveries
+}
+
+// Returns the header and body of a complete delivery, without what the mailbox put around them.
+pub fn message(delivery: [u8]) -> [u8] {
+  rest = delivery.cut('\n').1 else panic("a complete delivery has a separator")
+  without_closing_line(rest) else panic("a complete delivery ends in a blank line")
+}
+
+// Adds what lies between two separators. A delivery that was cut off in its own separator can only
+// be found here, as a stump after a complete message.
+fn add(edit deliveries: List<Delivery>, bytes: [u8]) {
+  from bytes
+
+  if bytes.is_empty() { return }
+
+  var end = bytes.size
+  while end > 0 and without_closing_line(bytes[..end]) is none { end -= 1 }
+  if separator.could_begin(bytes[end..]) and flaw_of(bytes[..end]) is none {
+    deliveries.push(Delivery { bytes: bytes[..end], flaw: none })
+    deliveries.push(Delivery { bytes: bytes[end..], flaw: :no_separator })
+  } else {
+    deliveries.push(Delivery { bytes, flaw: flaw_of(bytes) })
+  }
+}
+
+fn flaw_of(delivery: [u8]) -> Flaw? {
+  (line, some(rest)) = delivery.cut('\n') else return :no_separator
+  if separator.find(line, rest) != 0 { return :no_separator }
+  if not has_blank_line(rest) { return :no_body }
+  content = without_closing_line(rest) else return :no_ending
+  if not has_blank_line(content) { return :no_body }
+
+  // What's left are the deliveries that happened to be cut off just after a blank line.
+  headers = mime.Headers.parse(content)
+  body = content[headers.raw.size..]
+  if headers.get("content-length") is some(value)
+      and value.trim().parse_digits(10) is some(length)
+      and body.size < length {
+    return :short_body
+  }
+
+  if headers.content_type().starts_with("multipart/")
+      and headers.param_lossy("content-type", "boundary") is some(boundary)
+      and not body.contains("--{boundary}--") {
+    return :open_part
+  }
+
+  none
+}
+
+fn has_blank_line(bytes: [u8]) -> Bool { bytes.contains("\n\n") or bytes.contains("\n\r\n") }
+
+// Drops the blank line that a mailer writes last. Returns none if there isn't one.
+fn without_closing_line(bytes: [u8]) -> [u8]? {
+  if bytes.ends_with("\n\n") { return bytes[..bytes.size - 1] }
+  if bytes.ends_with("\n\r\n") { return bytes[..bytes.size - 2] }
+  none
+}

@@ -1,0 +1,86 @@
+const from_line = "From ann@example.org Tue Jan  5 21:30:00 2027\n"
+const first = "{from_line}Message-ID: <1@club>\nSubject: Saturn\n\nThe rings are edge on.\n\n"
+const second = "From bob@example.org Wed Jan  6 04:10:00 2027\nSubject: M42\n\nFour stars.\n\n"
+
+fn pieces(mailbox: Str) -> List<(Text, Flaw?)> {
+  split(mailbox).map(delivery => (delivery.bytes.utf8_lossy(), delivery.flaw))
+}
+
+test "complete messages are split at their separators" {
+  expect pieces(each("", "\n")).is_empty()
+  expect pieces("{each("", "\n")}{first}{second}") == [(first, none), (second, none)]
+  expect message(second) == "Subject: M42\n\nFour stars.\n".bytes
+}
+
+test "lines may end in CR LF" {
+  windows = first.replace("\n", "\r\n")
+  expect pieces(windows + windows) == [(windows, none), (windows, none)]
+}
+
+test "text that only looks like a separator stays in its message" {
+  body = each("From the dark site\nSeeing: 3/5\n", ">{from_line}Subject: old\n", "From Ann\n")
+  whole = "{from_line}Subject: Notes\n\n{body}\n"
+  expect pieces(whole + second) == [(whole, none), (second, none)]
+}
+
+test "a delivery that's cut at any byte is set apart, and its neighbors are whole" {
+  torn = first[..each(1..first.size)]
+  before = each("", second)
+  after = each("", second)
+  found = pieces("{before}{torn}{after}")
+  expect found.filter(piece => piece.1 is not none).map(piece => piece.0) == [torn]
+  expect found.filter(piece => piece.1 is none).map(piece => piece.0)
+    == [before, after].filter(text => not text.is_empty()).map(text => copy text)
+}
+
+test "two cut deliveries in a row leave their neighbors whole" {
+  for one in 1..first.size {
+    for other in 1..first.size {
+      torn = first[..one] + first[..other]
+      found = pieces("{second}{torn}{second}")
+      expect found.filter(piece => piece.1 is none).map(piece => piece.0) == [second, second]
+      expect found.filter(piece => piece.1 is not none).map(piece => piece.0).join("") == torn
+    }
+  }
+}
+
+test "zeros from a power cut are set apart" {
+  expect pieces("{first}\0\0\0{second}")
+    == [(first, none), ("\0\0\0", :no_separator), (second, none)]
+}
+
+test "a cut at a paragraph break is found if the header says how the body ends" {
+  sized = "{from_line}Content-Length: 9\n\none\n\n"
+  expect flaw_of(sized) == :short_body
+  expect flaw_of("{sized}two\n\n") is none
+
+  parts = "{from_line}Content-Type: multipart/mixed; boundary=b\n\n--b\n\none\n\n"
+  expect flaw_of(parts) == :open_part
+  expect flaw_of("{parts}--b--\n\n") is none
+}
+
+test "an empty body still needs the closing line" {
+  expect flaw_of("{from_line}Subject: Clear!\n\n") == :no_body
+  expect flaw_of("{from_line}Subject: Clear!\n\n\n") is none
+}
+
+table Scrap  | text: Str {
+  dated      | "From a Tue Jan  5 21:30:00 2027"
+  undated    | "From a"
+  stump      | "Fr"
+  field      | "Subject: x"
+  quote      | ">"
+  newline    | "\n"
+  blank_line | "\n\n"
+  windows    | "\r\n"
+  whole      | "From a Tue Jan  5 21:30:00 2027\nSubject: x\n\ny\n\n"
+}
+
+test "no byte is lost, and messages that are put back read the same" (scraps: List<Scrap>) {
+  mailbox = "x" + scraps.map(scrap => scrap.text).join("")
+  found = pieces(mailbox)
+  expect found.map(piece => piece.0).join("") == mailbox
+
+  complete = found.filter(piece => piece.1 is none)
+  expect pieces(complete.map(piece => piece.0).join("")) == complete
+}

@@ -1,0 +1,91 @@
+// The line that a mailer writes before each message in a mailbox, such as
+// "From ann@example.org Tue Jan  5 21:30:00 2027".
+import zone
+
+const marker = "From "
+const weekdays: List<Text> = ["Mon", "Tue", "Wed", "Thu", "Fri", "Sat", "Sun"]
+const name_bytes = ascii_set_where(c => c.is_letter() or c.is_digit() or c is '-' | '_' | '.')
+
+// Postfix keeps a message's earlier separator in this header field, where it separates nothing.
+const saved_separator_field = "X-Mailbox-Line: "
+
+// Returns the offset in `line` at which a delivery begins, if one does. `following` is all that
+// comes after the line. The offset isn't 0 if the delivery before was cut off in mid-line.
+pub fn find(line: [u8], following: [u8]) -> Size? {
+  claim if result is some(at) { at < line.size }
+
+  var at: Size? = none
+  for index in reverse 0..line.size {
+    if line[index] == 'F' and date_text(line[index..]) is not none {
+      at = index
+      break
+    }
+  }
+
+  if at is some(index) {
+    if index == 0 or (not is_quoting(line[..index]) and starts_with_field(following)) {
+      return index
+    }
+  } else if line.starts_with(marker)
+      and line.words().count() == 2
+      and starts_with_field(following) {
+    return 0  // Some mailers give just the sender.
+  }
+
+  none
+}
+
+// Returns the time of delivery, if the separator gives a valid one. Mailers write local time.
+pub fn arrival(line: [u8], local: zone.Zone) -> Moment? {
+  parsed = try zone.parse_email_date(try (try date_text(line)).utf8())
+  match parsed.moment_in(local) {
+    :unique(moment) | :ambiguous(moment, _) | :skipped(moment, _) => moment
+  }
+}
+
+// Returns whether `bytes` begin as a delivery does that was cut off in its separator. That includes
+// several such deliveries in a row, and the zeros that a power cut can leave in place of one.
+pub fn could_begin(bytes: [u8]) -> Bool {
+  var rest = bytes
+  while rest.first() == 'F' {
+    if rest.starts_with(marker) or marker.bytes.starts_with(rest.trim_end()) { return true }
+    rest = rest.strip_prefix("From")
+      else rest.strip_prefix("Fro")
+      else rest.strip_prefix("Fr")
+      else rest[1..]
+  }
+
+  rest.first() == 0
+}
+
+// Returns whether `bytes` begin with the name of a header field and its colon.
+pub fn starts_with_field(bytes: [u8]) -> Bool {
+  bytes.first() is some(first) and first.is_letter() and bytes.get(bytes.skip(0, name_bytes)) == ':'
+}
+
+// Returns what follows the sender, if `line` has the shape of a separator with a date.
+fn date_text(line: [u8]) -> [u8]? {
+  var rest = try line.strip_prefix(marker)
+  if rest.first() == '"' { rest = try rest[1..].cut('"').1 }  // A quoted name may have spaces.
+  date = (try rest.cut(' ').1).trim_start()
+
+  // A weekday, a month, a day and a time are followed by a year, and perhaps by a zone.
+  var words = List<[u8]>()
+  for word in date.words() {
+    if words.size == 7 { return none }
+    words.push(word)
+  }
+
+  [weekday, _, day, time, _, ..] = words else return none
+  is_date = weekdays.any(name => name.bytes == weekday)
+    and day.parse_digits(10) is not none
+    and time.has(':')
+    and words[4..].any(word => word.size == 4 and word.parse_digits(10) is not none)
+
+  if is_date { date.trim_end() } else { none }
+}
+
+// Returns whether a separator that has `prefix` before it on its line is a message's own text.
+fn is_quoting(prefix: [u8]) -> Bool {
+  prefix.all(byte => byte == '>') or prefix == saved_separator_field.bytes
+}
