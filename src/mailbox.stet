@@ -1,0 +1,114 @@
+// The shared mailbox file, and the locks that keep mailers out of it. Mailers differ in which lock
+// they use, so this takes all three: flock, fcntl and the file MAILBOX.lock.
+import io
+import system { Disk }
+import tasks
+import unix { FileControl, Process }
+
+const retry_interval = 100ms
+
+// Mailers break a dot lock after 5 to 17 minutes, on the guess that its owner has died.
+const stale_lock_age = 20m
+
+// This follows the process ID in this program's dot locks.
+const signature = " digest\n"
+
+// `lock_path` is none if no dot lock is taken.
+pub data Location { path: Path, lock_path: Path? }
+
+// A mailbox that's locked.
+pub type Mailbox { file: io.File }
+
+pub data Busy {}
+
+// Runs `work` with the mailbox locked. Fails with `Busy` if that takes longer than `wait`.
+pub fn with_locks<E>(location: Location, wait: Duration, work: fn(Mailbox) fails E) {
+  deadline = Clock.monotonic() + wait
+  loop {
+    if try_lock(location) is some(mailbox) {
+      work(mailbox) catch e {
+        release_dot_lock(location) catch _ {}  // The first failure is the one to report.
+        fail e
+      }
+
+      return release_dot_lock(location)
+    }
+
+    if Clock.monotonic() >= deadline or tasks.sleep(retry_interval) is not :woke { fail Busy {} }
+  }
+}
+
+pub fn Mailbox.read(self) -> List<u8> { @file.read_all() }
+
+pub fn Mailbox.sync(self) { @file.sync() }
+
+pub fn Mailbox.overwrite(self, bytes: [u8]) {
+  @file.write_at(0, bytes)
+  @file.sync()
+}
+
+// Cuts the mailbox to `size`, unless a writer that ignores the locks has changed it from
+// `seen_size`. Returns whether it did.
+pub fn Mailbox.cut_to(self, size: Size, seen_size: Size) -> Bool {
+  if @file.size() != seen_size { return false }
+  @file.resize(size)
+  @file.sync()
+  true
+}
+
+// Takes all the locks or none, so that a mailer that takes them in another order can't deadlock.
+fn try_lock(location: Location) -> Mailbox? {
+  file = io.open_to_write(location.path, create: false)
+  if file.stat().kind is not :file { fail file.error(:not_file) }
+
+  if FileControl.flock(file.handle, :exclusive) is :failed(reason) {
+    if reason is :busy { return none }
+    fail file.error(reason)
+  }
+
+  if Disk.lock(file.handle, 0, 1 << 61, :exclusive) is :failed(reason) {
+    if reason is :busy { return none }
+    fail file.error(reason)
+  }
+
+  if location.lock_path is some(lock_path) and not try_dot_lock(lock_path) { return none }
+
+  // Whoever had the locks last may have put a new file in the mailbox's place.
+  if io.stat(location.path) is some(named) and named.is_same_file(file.stat()) {
+    return Mailbox { file }
+  }
+
+  release_dot_lock(location)
+  none
+}
+
+fn try_dot_lock(path: Path) -> Bool {
+  if is_stale(path) { io.remove(path, durable: false) }
+  io.save_new(path, own_dot_lock(), wait: 0s) catch io.Error { reason: :exists | :busy, .. } {
+    return false
+  }
+
+  true
+}
+
+// Call this with the kernel's locks held. A run keeps those for as long as its dot lock, so one
+// with this program's signature was left by a crash.
+fn is_stale(path: Path) -> Bool {
+  stat = io.stat_no_follow(path) else return false
+  Clock.now() - stat.modified.moment() >= stale_lock_age
+    or (dot_lock_contents(path) is some(contents) and contents.ends_with(signature))
+}
+
+fn release_dot_lock(location: Location) {
+  path = location.lock_path else return
+
+  // A mailer may have taken the lock for stale, and put its own there.
+  as_cleanup(() => if dot_lock_contents(path) == own_dot_lock().bytes { io.remove(path) })
+}
+
+// Returns none if there's no lock, or if it's another user's.
+fn dot_lock_contents(path: Path) -> List<u8>? {
+  io.read(path) catch io.Error { reason: :missing | :denied, .. } { none }
+}
+
+fn own_dot_lock() -> Text { "{Process.pid()}{signature}" }

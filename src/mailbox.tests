@@ -1,0 +1,75 @@
+import system { FakeDisk }
+
+fn disk_with_mailbox() -> FakeDisk {
+  var disk = FakeDisk.new()
+  disk.files["mbox"] = copy "mail".bytes
+  disk
+}
+
+with Fs, Disk, FileInfo, FileControl = disk_with_mailbox(), Process = unix.FakeProcess {}
+
+fn location() -> Location { Location { path: "mbox", lock_path: "mbox.lock" } }
+
+fn lock_briefly(wait: Duration) {
+  with_locks(location(), wait, _ => {})
+}
+
+data Oops {}
+
+test "all three locks are held during the work, and none after it" {
+  other = io.open_to_write("mbox")
+  with_locks(location(), 0s, mailbox => {
+    expect mailbox.read() == "mail".bytes
+    expect FileControl.flock(other.handle, :shared) == :failed(:busy)
+    expect Disk.lock(other.handle, 4, 1, :shared) == :failed(:busy)
+    expect Fs.files.has("mbox.lock")
+  })
+
+  expect Fs.files.keys() == ["mbox"]
+  expect FileControl.flock(other.handle, :exclusive) == :done
+  expect Disk.lock(other.handle, 0, 1, :exclusive) == :done
+}
+
+test "a failure releases the dot lock" {
+  expect with_locks(location(), 0s, _ => fail Oops {}) fails Oops {}
+  expect Fs.files.keys() == ["mbox"]
+}
+
+test "either of a mailer's kernel locks keeps the program out" {
+  other = io.open_to_write("mbox")
+  if each(true, false) {
+    expect FileControl.flock(other.handle, :shared) == :done
+  } else {
+    expect Disk.lock(other.handle, 0, 1, :shared) == :done
+  }
+
+  expect lock_briefly(2s) fails Busy {}
+  expect Fs.files.keys() == ["mbox"]
+}
+
+test "a mailer's dot lock is respected until it's stale" {
+  io.save("mbox.lock", "4711\n")
+  expect lock_briefly(2s) fails Busy {}
+  expect io.read("mbox.lock") == "4711\n".bytes
+
+  _ = tasks.sleep(20m)
+  lock_briefly(0s)
+}
+
+test "the dot lock of a run that crashed is taken over at once" {
+  io.save("mbox.lock", "4711 digest\n")
+  lock_briefly(0s)
+  expect Fs.files.keys() == ["mbox"]
+}
+
+test "a dot lock that a mailer has taken over isn't removed" {
+  with_locks(location(), 0s, _ => io.save("mbox.lock", "4711\n"))
+  expect Fs.files.has("mbox.lock")
+}
+
+test "mail that was added without a lock stops a cut" {
+  with_locks(location(), 0s, mailbox => {
+    expect not mailbox.cut_to(0, seen_size: 3)
+    expect mailbox.cut_to(1, seen_size: 4) and mailbox.read() == "m".bytes
+  })
+}
