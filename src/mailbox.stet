@@ -19,9 +19,7 @@ pub data Location { path: Path, lock_path: Path? }
 // A mailbox that's locked.
 pub type Mailbox { file: io.File }
 
-pub data Busy {}
-
-// Runs `work` with the mailbox locked. Fails with `Busy` if that takes longer than `wait`.
+// Runs `work` with the mailbox locked. Fails with `busy` if locking it takes longer than `wait`.
 pub fn with_locks<E>(location: Location, wait: Duration, work: fn(Mailbox) fails E) {
   deadline = Clock.monotonic() + wait
   loop {
@@ -34,7 +32,9 @@ pub fn with_locks<E>(location: Location, wait: Duration, work: fn(Mailbox) fails
       return release_dot_lock(location)
     }
 
-    if Clock.monotonic() >= deadline or tasks.sleep(retry_interval) is not :woke { fail Busy {} }
+    if Clock.monotonic() >= deadline or tasks.sleep(retry_interval) is not :woke {
+      fail io.error(location.path, :busy)
+    }
   }
 }
 
@@ -84,8 +84,10 @@ fn try_lock(location: Location) -> Mailbox? {
 
 fn try_dot_lock(path: Path) -> Bool {
   if is_stale(path) { io.remove(path, durable: false) }
-  io.save_new(path, own_dot_lock(), wait: 0s) catch io.Error { reason: :exists | :busy, .. } {
-    return false
+  io.save_new(path, own_dot_lock(), wait: 0s) catch e {
+    if e.reason is :exists | :busy { return false }
+    remove_own_dot_lock(path) catch _ {}  // The save may have failed after it made the file.
+    fail e
   }
 
   true
@@ -100,9 +102,11 @@ fn is_stale(path: Path) -> Bool {
 }
 
 fn release_dot_lock(location: Location) {
-  path = location.lock_path else return
+  if location.lock_path is some(path) { remove_own_dot_lock(path) }
+}
 
-  // A mailer may have taken the lock for stale, and put its own there.
+// A mailer may have taken the lock for stale, and put its own there.
+fn remove_own_dot_lock(path: Path) {
   as_cleanup(() => if dot_lock_contents(path) == own_dot_lock().bytes { io.remove(path) })
 }
 

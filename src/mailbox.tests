@@ -43,13 +43,13 @@ test "either of a mailer's kernel locks keeps the program out" {
     expect Disk.lock(other.handle, 0, 1, :shared) == :done
   }
 
-  expect lock_briefly(2s) fails Busy {}
+  expect lock_briefly(2s) fails io.Error { reason: :busy, .. }
   expect Fs.files.keys() == ["mbox"]
 }
 
 test "a mailer's dot lock is respected until it's stale" {
   io.save("mbox.lock", "4711\n")
-  expect lock_briefly(2s) fails Busy {}
+  expect lock_briefly(2s) fails io.Error { reason: :busy, .. }
   expect io.read("mbox.lock") == "4711\n".bytes
 
   _ = tasks.sleep(20m)
