@@ -1,6 +1,10 @@
 // These tests run the real main on a simulated machine.
+import io
+import sim
+import tasks
+import unix
 import extra/mime
-import server/scenarios { CommandResult, read_file, run_command, write_file }
+import server/scenarios { CommandResult, main_host, read_file, run_command, write_file }
 
 // Every post is this long, so that "--max-size 400" makes issues of two.
 const post_size = 200
@@ -50,11 +54,11 @@ test "full issues are published, and the rest waits until it's overdue" with sce
 }
 
 test "an incomplete delivery is set aside even if no issue is due" with scenarios {
-  (first, torn, reply) = (mail("a"), copy mail("b")[..150], mail("c", answers: "b"))
-  with_mailbox(first + torn + reply, () => {
+  (first, half, reply) = (mail("a"), copy mail("b")[..150], mail("c", answers: "b"))
+  with_mailbox(first + half + reply, () => {
     expect run_command("mbox out").stdout
       == "set aside incomplete-0001.mbox (it ends in its body)\n2 posts waiting\n"
-    expect read_file("out/incomplete-0001.mbox") == torn and read_file("mbox") == first + reply
+    expect read_file("out/incomplete-0001.mbox") == half and read_file("mbox") == first + reply
   })
 }
 
@@ -82,4 +86,113 @@ test "a mailbox that stays locked is left for later" with scenarios {
 test "a wrong option is refused" with scenarios {
   option = each("--max-size 0", "--max-size lots", "--max-age=-1h", "--wait soon")
   with_mailbox("", () => { expect run_command("mbox out {option}").exit_code == 2 })
+}
+
+// ## Crashes and races
+
+const command = "mbox out --max-size 400"
+const torn = "From bob@club Tue Jan  5 21:30:00 2027\nSubject: torn\n\nThe seeing w"
+
+// `command` publishes a and its reply, sets the torn delivery aside, and moves b to the top.
+fn with_busy_mailbox(scene: fn()) {
+  with_mailbox(mail("reply", answers: "a") + mail("b") + mail("a") + torn, scene)
+}
+
+// Appends to the mailbox as a mailer does, durably and in place.
+fn deliver(message: Str) {
+  main_host().run_function(() => {
+    file = io.open_to_write("mbox")
+    file.add(message)
+    file.sync()
+  })
+}
+
+// Runs `command`, and kills it before this file operation. Returns false if it ended first.
+fn kill_at(operation: Int) -> Bool {
+  (_, killed) = sim.pause_at_file_operation(operation, 1m, () => run_command(command), sim.kill)
+  killed is not none
+}
+
+// Runs `command` on a slow disk, and sends it a signal as soon as it has overwritten the mailbox.
+fn interrupt_after_overwrite(signal: unix.SignalKind) {
+  scenarios.set_disk_fault(:slow(100ms))
+  process = scenarios.start_command(command)
+  while not (read_file("mbox") else "").has(0) { scenarios.wait(50ms) }
+  process.signal(signal)
+  _ = process.wait_for_exit(1m)
+  scenarios.set_disk_fault(:ok)
+}
+
+// More than the file operations of any run here.
+const operation_limit = 200
+
+// Drains the busy mailbox, and checks that its mail and the `later` posts each came out once.
+fn expect_drained(later: [Text]) {
+  expect run_command("{command} --max-age 0s").exit_code == 0
+  expect issues().flat_map(posts => posts) == ["a", "reply", "b"].map(s => copy s) + later
+  expect read_file("out/incomplete-0001.mbox") == torn
+  expect read_file("out/incomplete-0002.mbox") is none
+  expect read_file("mbox") == "" and read_file("mbox.lock") is none
+}
+
+test "whatever fails, each message comes out once, with those that arrive afterward"
+    with scenarios {
+  with_busy_mailbox(() => {
+    _ = simulate(() => run_command(command))
+    later: List<Text> = each([], ["c"], ["c", "d", "e", "f"])
+    for id in later { deliver(mail(id)) }
+
+    expect run_command(command).exit_code == 0
+    scenarios.power_loss()
+    expect_drained(later)
+  })
+}
+
+test "whatever fails in a recovery, the new mail is kept" with scenarios {
+  with_busy_mailbox(() => {
+    interrupt_after_overwrite(:kill)
+    deliver(mail("c"))
+    _ = simulate(() => run_command(command))
+    deliver(mail("d"))
+    expect_drained(["c", "d"])
+  })
+}
+
+test "a kill at any point loses no later mail, and repeats no issue that was sent" with scenarios {
+  set_time_limit(120s)
+  operation = each(1..=operation_limit)
+  with_busy_mailbox(() => {
+    was_killed = kill_at(operation)
+    if operation == operation_limit { expect not was_killed }
+    sent = read_file("out/issue-0001.eml")
+    scenarios.remove_file("out/issue-0001.eml")
+    deliver(mail("c"))
+
+    expect run_command(command).exit_code == 0
+    if sent is some(text) {
+      expect read_file("out/issue-0001.eml") is none
+      write_file("out/issue-0001.eml", text)
+    }
+
+    expect_drained(["c"])
+  })
+}
+
+test "a second delivery of the very same bytes isn't taken for the first" with scenarios {
+  set_time_limit(120s)
+  message = mail("a") + mail("b")
+  with_mailbox(message, () => {
+    _ = kill_at(each(1..=operation_limit))
+    deliver(message)
+    expect run_command(command).exit_code == 0
+    expect issues().flat_map(posts => posts).sorted() == ["a", "a", "b", "b"]
+  })
+}
+
+test "runs that overlap publish each post once" with scenarios {
+  with_busy_mailbox(() => {
+    results = simulate(only: [], () => tasks.map_index(3, _ => run_command("{command} --wait 1h")))
+    expect results.all(result => result.exit_code == 0)
+    expect_drained([])
+  })
 }

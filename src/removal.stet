@@ -10,8 +10,9 @@
 // after the kept posts if it isn't. Sizes and hashes couldn't tell those apart, since a message may
 // be delivered a second time.
 
-// ASCII's DEL, which no delivery begins with.
-pub const filler: u8 = 0x7f
+// No mail begins with a zero. Another byte wouldn't do, since a power cut during step 3 can leave
+// zeros where the filler was.
+const filler: u8 = 0
 
 pub data Removal { kept: List<u8>, old_size: Size, stage: Stage } where kept.size < old_size
 

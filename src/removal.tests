@@ -5,6 +5,7 @@ type Event =
   | step                     // A step is taken and recorded.
   | unrecorded_step          // The mailbox is changed, and then there's a crash.
   | torn_step(written: u16)  // Only the bytes that these bits pick are overwritten.
+  | torn_cut                 // What was to be cut off turns to zeros, but the size stays.
   | deliver(Letter)
 
 // Each letter stands for a message, so the same one is often delivered again.
@@ -44,6 +45,9 @@ test "after any crashes and deliveries, the mailbox has the kept posts and then 
       :step => stored.take_step(true)
       :unrecorded_step => stored.take_step(false)
       :torn_step(written) => stored.take_step(false, written)
+      :torn_cut => if stored.removal?.next_step(stored.mailbox) is some(:cut_to(size)) {
+        for at in size..stored.mailbox.size { stored.mailbox[at] = 0 }
+      }
       :deliver(letter) => {
         stored.mailbox.push(letter.byte)
         expected.push(letter.byte)
