@@ -12,6 +12,7 @@ const staged_prefix = ".staged-"
 pub table Kind | extension: Str {
   issue        | ".eml"
   incomplete   | ".mbox"
+  rescued      | ".mbox"
 }
 
 // One of the folder's numbered files.
@@ -21,7 +22,7 @@ pub data Item { kind: Kind, number: Int }
 pub data Pending { mailbox: Text, removal: Removal }
 
 // The highest number of each kind.
-data Numbers { issue: Int = 0, incomplete: Int = 0 }
+data Numbers { issue: Int = 0, incomplete: Int = 0, rescued: Int = 0 }
 
 data State { committed: Numbers = Numbers {}, pending: Pending? = none }
 State is Bytes { is_saved = true }
@@ -45,6 +46,7 @@ fn Numbers.of(self, kind: Kind) -> Int {
   match kind {
     :issue => @issue
     :incomplete => @incomplete
+    :rescued => @rescued
   }
 }
 
@@ -52,6 +54,7 @@ fn Numbers.include(edit self, item: Item) {
   match item.kind {
     :issue => @issue = max(@issue, item.number)
     :incomplete => @incomplete = max(@incomplete, item.number)
+    :rescued => @rescued = max(@rescued, item.number)
   }
 }
 

@@ -11,7 +11,8 @@ import ./post { Post }
 import ./removal { Removal }
 import ./separator
 
-pub data Rules { title: Text, policy: plan.Policy, local_zone: zone.Zone }
+// `may_abandon` lets the run give up an earlier removal that can't be finished.
+pub data Rules { title: Text, policy: plan.Policy, local_zone: zone.Zone, may_abandon: Bool }
 
 // What a run has done. It's filled in as the run goes, so that it's still true after a failure.
 pub data Report {
@@ -32,19 +33,32 @@ pub fn run(
 ) {
   name = io.real_path(location.path)
   var archive = Archive.open(folder, wait)
-  if archive.pending() is some(pending) and pending.mailbox != name {
-    fail Refusal.other_mailbox_pending(pending.mailbox)
-  }
-
   mailbox.with_locks(location, wait, locked => {
-    was_interrupted = archive.pending() is not none
-    finish(locked, edit archive, edit report)
-    report.has_recovered = was_interrupted
-
+    recover(locked, name, rules, edit archive, edit report)
     waiting = begin(locked, name, rules, edit archive, edit report)
-    finish(locked, edit archive, edit report)
+    finish(locked, name, edit archive, edit report)
     report.waiting = waiting
   })
+}
+
+fn recover(locked: Mailbox, name: Str, rules: Rules, edit archive: Archive, edit report: Report) {
+  was_interrupted = archive.pending() is not none
+  finish(locked, name, edit archive, edit report) catch Refusal(refusal) {
+    if not rules.may_abandon { fail refusal }
+    return abandon(edit archive, edit report)
+  }
+
+  report.has_recovered = was_interrupted
+}
+
+// The mailbox may have been left half rewritten, so the state can have the only whole copy of the
+// posts that were to stay.
+fn abandon(edit archive: Archive, edit report: Report) {
+  pending = copy archive.pending() else panic("only a pending removal is refused")
+  item = archive.stage(:rescued, _ => pending.removal.kept)
+  report.details[item] = "the posts that were to stay in the mailbox"
+  archive.commit(none)
+  archive.publish(published => report.published.push(published))
 }
 
 // Commits the issues that are due and the incomplete deliveries, along with their removal from the
@@ -97,11 +111,12 @@ fn begin(
 }
 
 // Publishes what's committed, and takes it out of the mailbox. Recovery is just this, done again.
-fn finish(locked: Mailbox, edit archive: Archive, edit report: Report) {
+fn finish(locked: Mailbox, name: Str, edit archive: Archive, edit report: Report) {
   archive.publish(item => report.published.push(item))
   while archive.pending() is some(pending) {
+    if pending.mailbox != name { fail Refusal.other_mailbox_pending(pending.mailbox) }
     remaining = take_step(locked, pending.removal)
-    archive.commit(remaining.map(removal => Pending { mailbox: pending.mailbox, removal }))
+    archive.commit(remaining.map(removal => Pending { mailbox: name, removal }))
   }
 }
 

@@ -25,6 +25,7 @@ data Options {
   max_age: Span = 24h,     // how long a post may wait; 0s publishes everything
   wait: Span = 30s,        // how long to wait for a lock
   no_dot_lock: Bool,       // don't use MAILBOX.lock, if every mailer takes an fcntl or flock lock
+  abandon: Bool,           // give up an interrupted run that can't be finished (see README.md)
 }
 
 Options is cli.Cli {
@@ -38,7 +39,7 @@ fn main() -> u8 {
 
   local_zone = zone.local(system.time_zone()) catch e { return io.report(2, "digest: {e}") }
   policy = plan.Policy { max_size, max_age: options.max_age }
-  rules = digest.Rules { title: options.title, policy, local_zone }
+  rules = digest.Rules { title: options.title, policy, local_zone, may_abandon: options.abandon }
   path = options.mailbox.path()
   lock_path: Path = "{path}.lock"
   location = mailbox.Location {
@@ -70,7 +71,7 @@ fn explain(refusal: digest.Refusal, path: Path) -> LogLine {
   match refusal {
     :not_a_mailbox => "{path} isn't a mailbox"
     :changed_by_another =>
-      "{path} was changed by something other than a delivery during an unfinished run"
+      "{path} was edited after an interrupted run; tidy it by hand, then pass --abandon"
     :other_mailbox_pending(other) =>
       "this folder has an unfinished run, so run it with {other} first"
   }
@@ -82,6 +83,7 @@ fn print(report: digest.Report) {
     action = match item.kind {
       :issue => "published"
       :incomplete => "set aside"
+      :rescued => "saved"
     }
 
     detail = report.details.get(item) else "from an interrupted run"

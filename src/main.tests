@@ -196,3 +196,37 @@ test "runs that overlap publish each post once" with scenarios {
     expect_drained([])
   })
 }
+
+test "a mailbox that's edited after a crash is left alone until the run is abandoned"
+    with scenarios {
+  b = mail("b")
+  with_busy_mailbox(() => {
+    interrupt_after_overwrite(:kill)
+    refilled = mail("c") + mail("d") + mail("e") + mail("f")
+    write_file("mbox", refilled)
+    expect run_command("mbox out") == CommandResult {
+      exit_code: 1,
+      stderr: "digest: \"mbox\" was edited after an interrupted run; tidy it by hand, then pass --abandon\n",
+    }
+
+    expect read_file("mbox") == refilled
+
+    expect run_command("mbox out --abandon").stdout
+      == "saved rescued-0001.mbox (the posts that were to stay in the mailbox)\n4 posts waiting\n"
+    expect read_file("out/rescued-0001.mbox") == b and read_file("mbox") == refilled
+    expect run_command("mbox out") == CommandResult { stdout: "4 posts waiting\n" }
+  })
+}
+
+test "a run that can be finished isn't abandoned, or applied to another mailbox" with scenarios {
+  with_busy_mailbox(() => {
+    interrupt_after_overwrite(:kill)
+    write_file("other", "")
+    refused = run_command("other out")
+    expect refused.exit_code == 1 and refused.stderr.contains("/here/mbox")
+
+    expect run_command("mbox out --abandon").stdout
+      == "finished an interrupted run\n1 post waiting\n"
+    expect_drained([])
+  })
+}
