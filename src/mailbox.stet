@@ -20,11 +20,12 @@ pub data Location { path: Path, lock_path: Path? }
 pub type Mailbox { file: io.File }
 
 // Runs `work` with the mailbox locked. Fails with `busy` if locking it takes longer than `wait`.
+// A cancel only ends the wait, so that the mailbox isn't left locked or half rewritten.
 pub fn with_locks<E>(location: Location, wait: Duration, work: fn(Mailbox) fails E) {
   deadline = Clock.monotonic() + wait
   loop {
     if try_lock(location) is some(mailbox) {
-      work(mailbox) catch e {
+      tasks.uncanceled(forever, () => work(mailbox)) catch e {
         release_dot_lock(location) catch _ {}  // The first failure is the one to report.
         fail e
       }
@@ -107,7 +108,9 @@ fn release_dot_lock(location: Location) {
 
 // A mailer may have taken the lock for stale, and put its own there.
 fn remove_own_dot_lock(path: Path) {
-  as_cleanup(() => if dot_lock_contents(path) == own_dot_lock().bytes { io.remove(path) })
+  tasks.uncanceled(forever, () => if dot_lock_contents(path) == own_dot_lock().bytes {
+    io.remove(path)
+  })
 }
 
 // Returns none if there's no lock, or if it's another user's.

@@ -4,6 +4,7 @@
 import cli
 import io
 import settings
+import sockets
 import system
 import zone
 import ./archive
@@ -13,6 +14,9 @@ import ./plan
 
 // Mail programs know this code as EX_TEMPFAIL, which means "try again later".
 const busy_exit_code: u8 = 75
+
+// How long a run may go on after it's told to stop. Being killed then is a crash like any other.
+const stop_grace = 1m
 
 type Span = Duration where it >= 0s, "can't be negative"
 
@@ -34,6 +38,12 @@ Options is cli.Cli {
 
 fn main() -> u8 {
   options = cli.read<Options>("digest") catch e { return cli.report(e) }
+  (exit_code, signal) = sockets.until_signal([:term, :int, :hup], stop_grace, () => run(options))
+  if signal is some(kind) { Signals.exit_with_signal(kind) }
+  exit_code
+}
+
+fn run(options: Options) -> u8 {
   max_size = parse_size(options.max_size)
     else return cli.report(cli.invalid("digest", "--max-size takes a size above 0, such as 64K"))
 

@@ -230,3 +230,23 @@ test "a run that can be finished isn't abandoned, or applied to another mailbox"
     expect_drained([])
   })
 }
+
+test "a run that's told to stop first finishes with the mailbox" with scenarios {
+  b = mail("b")
+  with_busy_mailbox(() => {
+    interrupt_after_overwrite(each(:term, :int, :hup))
+    expect read_file("mbox") == b and read_file("mbox.lock") is none
+    expect run_command(command) == CommandResult { stdout: "1 post waiting\n" }
+  })
+}
+
+test "a run that's waiting for a lock stops at once" with scenarios {
+  with_busy_mailbox(() => {
+    write_file("mbox.lock", "4711\n")
+    process = scenarios.start_command(command)
+    scenarios.wait(1s)
+    process.signal(:term)
+    expect process.wait_for_exit(1s) == 143
+    expect read_file("mbox.lock") == "4711\n" and issues().is_empty()
+  })
+}
