@@ -1,0 +1,32 @@
+#!/usr/bin/env python3
+"""Drains mailboxes far larger than a club's, in the shapes that could make a run slow."""
+import os
+import subprocess
+import time
+from pathlib import Path
+
+SEPARATOR = "From a@club Tue Jan  5 21:30:00 2021\n"
+
+
+def post(own, answered, body="Clear skies.\n" * 30):
+    return f"{SEPARATOR}Message-ID: <{own}@club>\nIn-Reply-To: <{answered}@club>\n\n{body}\n"
+
+
+def drain(name, posts):
+    mailbox, folder = Path(name), Path(f"{name}-issues")
+    mailbox.write_text("".join(posts))
+    started = time.monotonic()
+    subprocess.run(
+        [os.environ["PROGRAM"], mailbox, folder], check=True, stdout=subprocess.DEVNULL, timeout=120
+    )
+    print(f"{name}: {time.monotonic() - started:.1f} s")
+    published = sum(path.read_bytes().count(b"\nMessage-ID:") for path in folder.glob("issue-*"))
+    assert published == len(posts) and mailbox.stat().st_size == 0
+
+
+COUNT = 100_000
+drain("backward-chain", [post(number, number + 1) for number in range(COUNT)])
+drain("one-circle", [post(number, (number + 1) % COUNT) for number in range(COUNT)])
+drain("one-id", [post(0, 0)] * COUNT)
+drain("attachment", [post(0, 1, ("F" * 76 + "\n") * 600_000)])
+drain("long-lines", [post(0, 1, f"x{piece * 500_000}\n") for piece in ['From "', "From ", "From  x"]])
