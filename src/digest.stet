@@ -112,6 +112,9 @@ fn begin(
 
 // Publishes what's committed, and takes it out of the mailbox. Recovery is just this, done again.
 fn finish(locked: Mailbox, name: Str, edit archive: Archive, edit report: Report) {
+  // Nothing leaves the mailbox until the files that hold it have been published.
+  claim before take_step(_, _) { Archive.publish returned _ }
+
   archive.publish(item => report.published.push(item))
   while archive.pending() is some(pending) {
     if pending.mailbox != name { fail Refusal.other_mailbox_pending(pending.mailbox) }
@@ -122,6 +125,12 @@ fn finish(locked: Mailbox, name: Str, edit archive: Archive, edit report: Report
 
 // Takes a removal's next step, and returns what's left of it.
 fn take_step(locked: Mailbox, removal: Removal) -> Removal? {
+  // The mailbox is changed only as `next_step` has decided.
+  claim before Mailbox.overwrite(_, _) { last Removal.next_step returned :overwrite }
+  claim before Mailbox.cut_to(_, size, _) {
+    last Removal.next_step returned step and step == :cut_to(size)
+  }
+
   found = locked.read()
   match removal.next_step(found) {
     :overwrite => {

@@ -28,7 +28,7 @@ pub fn make(entries: [Entry], policy: Policy, now: Moment) -> Plan {
   // What's left wouldn't fill an issue, and none of it has waited too long.
   claim result.waiting.sum(entry => entry.post.bytes.size) < policy.max_size
   claim every entry in result.waiting {
-    entry.post.arrival is some(arrival) and now - arrival < policy.max_age
+    entry.post.arrival is some(arrival) and -26h <= now - arrival < policy.max_age
   }
 
   var issues = List<[Entry]>(), start: Size = 0, end: Size = 0, size = 0
