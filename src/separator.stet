@@ -46,9 +46,9 @@ pub fn arrival(line: [u8], local: zone.Zone) -> Moment? {
 // Returns whether `bytes` begin as a delivery does that was cut off in its separator. That includes
 // several such deliveries in a row, and the zeros that a power cut can leave in place of one.
 pub fn could_begin(bytes: [u8]) -> Bool {
-  var rest = bytes
+  var rest = bytes.trim_end()
   while rest.first() == 'F' {
-    if rest.starts_with(marker) or marker.bytes.starts_with(rest.trim_end()) { return true }
+    if rest.starts_with(marker) or marker.bytes.starts_with(rest) { return true }
     rest = rest.strip_prefix("From")
       else rest.strip_prefix("Fro")
       else rest.strip_prefix("Fr")
