@@ -1,7 +1,10 @@
 # Notes
 
 ## Open questions
-- **How is a half-delivered message recognized?** A mailbox file doesn't record it, so the program goes by what a delivery leaves when it finishes (README.md, "Incomplete deliveries"). Plain text that's cut exactly at a paragraph break looks whole, and is published as it stands.
+- **How is a half-delivered message recognized?** A mailbox file doesn't record it, so the program goes by what a delivery leaves when it finishes (README.md, "Incomplete deliveries"). Three rare cases can't be told from their opposites:
+  - Plain text that's cut at a paragraph break, or just after one where it reads like the start of `From `, looks whole, and is published up to the break.
+  - A delivery that's cut just after the `>` at the start of a line makes the next `From ` line look quoted. The two are published as one post.
+  - A whole message with a line that ends in a dated `From ` line, and a header field on the next line, looks like two deliveries. Its first part is set aside.
 - **Is a header with nothing after its blank line a whole message?** It's taken to be cut off, and is set aside. A message with an empty body needs the mailbox's own closing blank line as well.
 - **What if posts answer each other in a circle?** One of them has to come first, so they all go in the same issue, whatever its size.
 
@@ -13,3 +16,17 @@
 5. Mail that's delivered under a lock while the program runs isn't lost.
 6. A conversation that fits in one issue isn't split, and no post is left waiting once it's overdue.
 7. An issue appears whole or not at all, and its number is never used again.
+
+## Other rules
+- A post answers every ID in its In-Reply-To and References. Subjects don't link posts.
+- A reply doesn't wait for a message that hasn't arrived, or that was set aside.
+- Two deliveries of one message are two posts, and a reply follows both.
+- A post's age comes from its `From ` line, in local time unless that names a zone. With no valid time, or one over 26 hours ahead, it's due at once.
+- In an issue, a line that begins with `>From `, or with more `>`, loses one `>` (mboxrd). Posts keep all their header fields.
+- The contents list shortens a subject or a name to 300 bytes.
+- Numbers go on from the highest that was ever used or is in the folder, so a file named issue-0041.eml makes the next issue 42.
+- Blank lines at the top of the mailbox are dropped. So are zeros that a second power cut leaves exactly where a run's own filler was.
+- A missing mailbox is an error. So is a file with no sign of a delivery, which is left alone.
+- Another program's MAILBOX.lock is broken once it's 20 minutes old, and one of this program's as soon as its run has died.
+- After SIGTERM, SIGINT or SIGHUP, a run that has the locks gets a minute to finish.
+- A folder with an interrupted run refuses any other mailbox. Always use the same folder for a mailbox, since its recovery is kept there.
