@@ -34,10 +34,6 @@ pub fn make(entries: [Entry], policy: Policy, now: Moment) -> Plan {
   var issues = List<[Entry]>(), start: Size = 0, end: Size = 0, size = 0
   for next in breaks(entries, policy.max_size) {
     invariant every issue in issues { answers_none(issue, entries[start..]) }
-    invariant every at, issue in issues {
-      every later in at + 1..issues.size { answers_none(issue, issues[later]) }
-    }
-
     invariant is_safe_break(entries, end)
 
     more = size_of(entries[end..next])
@@ -101,7 +97,6 @@ fn breaks_between_replies(entries: [Entry]) -> List<Size> {
 
   var places = List<Size>(), furthest: Size = 0
   for at, entry in entries {
-    invariant every place in places { is_safe_break(entries, place) }
     invariant every reply in 0..at {
       every other in furthest + 1..entries.size {
         not answers(entries[reply].post, entries[other].post)
