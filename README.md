@@ -70,7 +70,7 @@ Proved, for every input:
 - No post is planned for an earlier issue than a waiting post whose ID it names, or for any issue while that post stays behind.
 - The posts that stay wouldn't fill an issue, and none is overdue or dated over 26 hours ahead.
 - Whatever the mailbox holds, recovery decides to overwrite only its old contents and the run's own writes, and to drop only zeros. If those are intact, it goes on, and keeps what has been appended.
-- The mailbox is overwritten or cut only on such a decision, and only after the publishing step has succeeded.
+- The mailbox is overwritten or cut only on such a decision. Finishing a run takes no such step until publishing has succeeded.
 
 Only tested:
 - Splitting the mailbox (with a delivery cut at every byte), reading headers and IDs, and the text of an issue.

@@ -31,6 +31,12 @@ pub fn run(
   wait: Duration,
   edit report: Report,
 ) {
+  // The mailbox is changed only as `next_step` has decided.
+  claim before Mailbox.overwrite(_, _) { last Removal.next_step returned :overwrite }
+  claim before Mailbox.cut_to(_, size, _) {
+    last Removal.next_step returned step and step == :cut_to(size)
+  }
+
   name = io.real_path(location.path)
   var archive = Archive.open(folder, wait)
   mailbox.with_locks(location, wait, locked => {
@@ -125,12 +131,6 @@ fn finish(locked: Mailbox, name: Str, edit archive: Archive, edit report: Report
 
 // Takes a removal's next step, and returns what's left of it.
 fn take_step(locked: Mailbox, removal: Removal) -> Removal? {
-  // The mailbox is changed only as `next_step` has decided.
-  claim before Mailbox.overwrite(_, _) { last Removal.next_step returned :overwrite }
-  claim before Mailbox.cut_to(_, size, _) {
-    last Removal.next_step returned step and step == :cut_to(size)
-  }
-
   found = locked.read()
   match removal.next_step(found) {
     :overwrite => {
