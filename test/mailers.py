@@ -68,8 +68,9 @@ def check(lock):
     while any(process.is_alive() for process in mailers):
         assert time.monotonic() < deadline, "the mailers are stuck"
         run = subprocess.Popen(command, stdout=subprocess.DEVNULL)
-        time.sleep(random.uniform(0, random.choice([0.01, 0.05])))
-        run.kill()
+        if random.random() < 0.95:  # Some runs have to finish, to clear a killed run's dot lock.
+            time.sleep(random.uniform(0, random.choice([0.01, 0.05])))
+            run.kill()
         assert run.wait() in (0, -9)
     assert all(process.exitcode == 0 for process in mailers)
     subprocess.run(command + ["--max-age", "0s"], check=True, stdout=subprocess.DEVNULL)
