@@ -15,10 +15,21 @@ pub table Flaw | description: Str {
   open_part    | "its last MIME part isn't closed"
 }
 
-// Returns the deliveries in order. Together they have every byte but the blank lines at the top.
+// Returns the deliveries in order.
 pub fn split(mailbox: [u8]) -> List<Delivery> {
+  // Put together, they are the mailbox, apart from any blank lines at its top.
+  claim joined(result) == mailbox[mailbox.skip(0, line_endings)..]
+  claim every byte in mailbox[..mailbox.size - joined(result).size] { byte is '\r' | '\n' }
+
+  // None is empty, and one that isn't framed as a finished delivery is never taken for complete.
+  claim every delivery in result { is_sound(delivery) }
+
   var deliveries = List<Delivery>(), start = mailbox.skip(0, line_endings), at = start
   while mailbox[at..].find('\n') is some(length) {
+    invariant mailbox.skip(0, line_endings) <= start <= at
+    invariant joined(deliveries) == mailbox[mailbox.skip(0, line_endings)..start]
+    invariant every delivery in deliveries { is_sound(delivery) }
+
     next_line = at + length + 1
     if separator.find(mailbox[at..at + length], mailbox[next_line..]) is some(offset) {
       add(edit deliveries, mailbox[start..at + offset])
@@ -34,6 +45,8 @@ pub fn split(mailbox: [u8]) -> List<Delivery> {
 
 // Returns the header and body of a complete delivery, without what the mailbox put around them.
 pub fn message(delivery: [u8]) -> [u8] {
+  claim result == message_in(delivery)
+
   rest = delivery.cut('\n').1 else panic("a complete delivery has a separator")
   without_closing_line(rest) else panic("a complete delivery ends in a blank line")
 }
@@ -42,6 +55,10 @@ pub fn message(delivery: [u8]) -> [u8] {
 // be found here, as a stump after a complete message.
 fn add(edit deliveries: List<Delivery>, bytes: [u8]) {
   from bytes
+  claim joined(deliveries) == joined(old deliveries) + bytes
+  claim if (old deliveries).all(delivery => is_sound(delivery)) {
+    every delivery in deliveries { is_sound(delivery) }
+  }
 
   if bytes.is_empty() { return }
 
@@ -56,6 +73,8 @@ fn add(edit deliveries: List<Delivery>, bytes: [u8]) {
 }
 
 fn flaw_of(delivery: [u8]) -> Flaw? {
+  claim if result is none { is_framed(delivery) }
+
   (line, some(rest)) = delivery.cut('\n') else return :no_separator
   if separator.find(line, rest) != 0 { return :no_separator }
   if not has_blank_line(rest) { return :no_body }
@@ -87,4 +106,24 @@ fn without_closing_line(bytes: [u8]) -> [u8]? {
   if bytes.ends_with("\n\n") { return bytes[..bytes.size - 1] }
   if bytes.ends_with("\n\r\n") { return bytes[..bytes.size - 2] }
   none
+}
+
+pub spec fn joined(deliveries: [Delivery]) -> [u8] {
+  deliveries.flat_map(delivery => delivery.bytes)
+}
+
+// What lies between a delivery's first line and its last, which is blank.
+pub spec fn message_in(delivery: [u8]) -> [u8] {
+  start = (delivery.find_where(byte => byte == '\n') else delivery.size) + 1
+  end = delivery.size - if delivery.ends_with("\r\n") { 2 } else { 1 }
+  if start <= end { delivery[start..end] } else { [] }
+}
+
+spec fn is_sound(delivery: Delivery) -> Bool {
+  delivery.bytes.size > 0 and if delivery.flaw is none { is_framed(delivery.bytes) }
+}
+
+// It begins with a From line, and ends with a blank line.
+spec fn is_framed(delivery: [u8]) -> Bool {
+  delivery.starts_with("From ") and (delivery.ends_with("\n\n") or delivery.ends_with("\n\r\n"))
 }

@@ -12,7 +12,7 @@ const saved_separator_field = "X-Mailbox-Line: "
 // Returns the offset in `line` at which a delivery begins, if one does. `following` is all that
 // comes after the line. The offset isn't 0 if the delivery before was cut off in mid-line.
 pub fn find(line: [u8], following: [u8]) -> Size? {
-  claim if result is some(at) { at < line.size }
+  claim if result is some(at) { at < line.size and line[at..].starts_with("From ") }
 
   var at: Size? = none
   for index in reverse 0..line.size {
