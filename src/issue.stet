@@ -12,9 +12,29 @@ const max_plain_subject_bytes = 900
 const max_encoded_word_bytes = 39
 
 pub fn render(title: Str, number: Int, date: Moment, entries: [Entry]) -> List<u8> {
-  heading = "{printf.replace_control_chars(title)}, issue {number}"
+  // After the contents list come the posts and nothing else: each once, in full and in order.
+  claim result
+    == front(title, number, date, entries, boundary_tag(entries)).bytes
+      + digest_of(entries, boundary_tag(entries))
+
   tag = boundary_tag(entries)
-  front = """
+  var out = front(title, number, date, entries, tag).into_bytes()
+  spec start = out
+  for at, entry in entries {
+    invariant out == start + entries[..at].flat_map(done => part_of(done, tag))
+
+    out.extend("\n--post-{tag}\nContent-Type: message/rfc822\nContent-Transfer-Encoding: 8bit\n\n")
+    add_unquoted(edit out, deliveries.message(entry.post.bytes))
+  }
+
+  out.extend("\n--post-{tag}--\n\n--issue-{tag}--\n")
+  out
+}
+
+// Returns all that comes before the first post.
+fn front(title: Str, number: Int, date: Moment, entries: [Entry], tag: Str) -> Text {
+  heading = "{printf.replace_control_chars(title)}, issue {number}"
+  """
     Date: {zone.format("%a, %d %b %Y %H:%M:%S +0000", date)}
     Subject: {encode_subject(heading)}
     MIME-Version: 1.0
@@ -32,15 +52,6 @@ pub fn render(title: Str, number: Int, date: Moment, entries: [Entry]) -> List<u
     Content-Transfer-Encoding: 8bit
 
     """
-
-  var out = front.into_bytes()
-  for entry in entries {
-    out.extend("\n--post-{tag}\nContent-Type: message/rfc822\nContent-Transfer-Encoding: 8bit\n\n")
-    add_unquoted(edit out, deliveries.message(entry.post.bytes))
-  }
-
-  out.extend("\n--post-{tag}--\n\n--issue-{tag}--\n")
-  out
 }
 
 // Lists the posts, with a paragraph for each conversation.
@@ -91,12 +102,46 @@ fn encode_subject(subject: Str) -> Text {
 
 // Removes the > that the mailbox put before each line that could be taken for a separator.
 fn add_unquoted(edit out: List<u8>, message: [u8]) {
+  claim out == old out + unquoted(message)
+
   var rest = message
   while not rest.is_empty() {
+    invariant out + unquoted(rest) == old out + unquoted(message)
+
     end = min(rest.find_or_end('\n') + 1, rest.size)
     quotes = rest.skip(0, ">")
     is_quoted = quotes > 0 and rest[quotes..].starts_with("From ")
     out.extend(if is_quoted { rest[1..end] } else { rest[..end] })
     rest = rest[end..]
+  }
+}
+
+// A MIME digest of these posts, and the end of the issue.
+spec fn digest_of(entries: [Entry], tag: [u8]) -> [u8] {
+  entries.flat_map(entry => part_of(entry, tag))
+    + "\n--post-"
+    + tag
+    + "--\n\n--issue-"
+    + tag
+    + "--\n"
+}
+
+spec fn part_of(entry: Entry, tag: [u8]) -> [u8] {
+  "\n--post-".bytes
+    + tag
+    + "\nContent-Type: message/rfc822\nContent-Transfer-Encoding: 8bit\n\n"
+    + unquoted(deliveries.message_in(entry.post.bytes))
+}
+
+// Every line of `text`, with one > less if it's a quoted From line.
+spec fn unquoted(text: [u8]) -> [u8] {
+  if text.size == 0 { return [] }
+  end = (text.find_where(byte => byte == '\n') else text.size - 1) + 1
+  text[if is_quoted_from(text) { 1 } else { 0 }..end] + unquoted(text[end..])
+}
+
+spec fn is_quoted_from(text: [u8]) -> Bool {
+  any quotes in 1..text.size {
+    text[..quotes].all(byte => byte == '>') and text[quotes..].starts_with("From ")
   }
 }

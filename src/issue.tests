@@ -60,3 +60,30 @@ test "any title reads back" {
   expect headers.get_text("subject") == "{title}, issue 7"
   expect headers.raw.is_ascii() and headers.raw.split('\n').all(line => line.size < 998)
 }
+
+table Line | stored: Str         | shown: Str {
+  plain    | "Clear skies.\n"    | "Clear skies.\n"
+  blank    | "\n"                | "\n"
+  windows  | "Cloudy.\r\n"       | "Cloudy.\r\n"
+  quoted   | ">From here\n"      | "From here\n"
+  requoted | ">>From here\n"     | ">From here\n"
+  mid_line | "Seen >From here\n" | "Seen >From here\n"
+  boundary | "--post-\n"         | "--post-\n"
+}
+
+test "a mail program finds each post, at its place in the contents list" (
+  bodies: List<List<Line>>,
+) {
+  var stored = List<Text>(), shown = List<Text>(), listing = List<Text>()
+  for at, body in bodies + [[]] {
+    header = "From: m{at}@x\nSubject: Night {at}\n\n"
+    stored.push(header + body.map(line => line.stored).join(""))
+    shown.push(header + body.map(line => line.shown).join(""))
+    listing.push("{at + 1}. Night {at} (m{at}@x)")
+  }
+
+  (list, posts) = read_back(issue_of("Digest", stored))
+  expect posts == shown
+  expect list.lines()[2..].filter(line => not line.is_empty()).map(line => copy line.trim())
+    == listing
+}
