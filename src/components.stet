@@ -191,3 +191,8 @@ proof fn paths_join(edges: [List<Size>], start: Int, middle: Int, end: Int) {
     reaches(edges, start, end)
   }
 }
+
+pub proof fn stays_inside(edges: [List<Size>], is_inside: [Bool], start: Int, end: Int) {
+  require is_inside.size <= 1 << 48, is_closed(edges, is_inside), reaches(edges, start, end)
+  claim if is_inside.get(start) == true { is_inside.get(end) == true }
+}

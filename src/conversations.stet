@@ -1,19 +1,41 @@
 // Groups posts into conversations, and puts them in reading order.
-import graph { Graph }
+import ./links { answers, is_chained, shares_id }
 import ./post { Post }
 
 // A post, the number of its conversation, and its rank there. Posts in a circle share a rank.
 pub data Entry { post: Post, conversation: Size, rank: Size }
 
 // Returns the posts a conversation at a time, starting with the one whose first post came first.
-// A reply follows what it answers, unless they answer each other in a circle.
 pub fn arrange(posts: [Post]) -> List<Entry> {
   // No post is lost or repeated.
   claim is_permutation(result.map(entry => entry.post), posts)
 
-  links = link(posts)
-  conversations = links.connected_components().labels
-  ranks = links.strongly_connected_components().labels
+  // A reply comes before what it answers only in a circle, where that post in turn answers the
+  // reply, directly or through others.
+  claim every later, answered in result {
+    every reply in result[..later] {
+      if answers(reply.post, answered.post) {
+        is_chained(posts, :answer, answered.post, reply.post)
+      }
+    }
+  }
+
+  // Two posts are in one conversation if they share an ID, and only if a chain of such posts joins
+  // them. They have one rank there only if they're in a circle.
+  claim every one in result {
+    every other in result {
+      (if shares_id(one.post, other.post) { one.conversation == other.conversation })
+        and (if one.conversation == other.conversation {
+          is_chained(posts, :shared_id, one.post, other.post)
+        })
+        and if one.rank == other.rank { is_chained(posts, :answer, one.post, other.post) }
+    }
+  }
+
+  claim is_arranged(result)
+
+  conversations = links.number(posts, :shared_id)
+  ranks = links.number(posts, :answer)
   entries = List.filled_by(posts.size, index => {
     Entry { post: posts[index], conversation: conversations[index], rank: ranks[index] }
   })
@@ -21,28 +43,21 @@ pub fn arrange(posts: [Post]) -> List<Entry> {
   entries.sorted_by(entry => (entry.conversation, entry.rank))
 }
 
-// Returns a graph whose first nodes are the posts, and whose others are message IDs. A post leads
-// to each ID that it answers, and an ID to each post that has it. So replies to a post that has
-// already been published are still linked to each other.
-fn link(posts: [Post]) -> Graph {
-  var edges = List.filled(posts.size, List<Int>()), id_nodes = Map<Text, Int>()
-  for index, post in posts {
-    if post.id is some(id) {
-      node = node_of(id, edit id_nodes, edit edges)
-      edges[node].push(index)
+// They're sorted by conversation and then rank, and a reply is in the conversation of what it
+// answers, with no lower a rank.
+pub spec fn is_arranged(entries: [Entry]) -> Bool {
+  (every later, entry in entries {
+    every earlier in 0..later {
+      entries[earlier].conversation < entry.conversation
+        or (entries[earlier].conversation == entry.conversation
+          and entries[earlier].rank <= entry.rank)
     }
-
-    for id in post.answered_ids {
-      node = node_of(id, edit id_nodes, edit edges)
-      edges[index].push(node)
+  })
+    and every reply in entries {
+      every other in entries {
+        if answers(reply.post, other.post) {
+          other.conversation == reply.conversation and other.rank <= reply.rank
+        }
+      }
     }
-  }
-
-  Graph.of_lists(edges)
-}
-
-fn node_of(id: Str, edit id_nodes: Map<Text, Int>, edit edges: List<List<Int>>) -> Int {
-  node = id_nodes.get_or_insert(id, edges.size)
-  if node == edges.size { edges.push([]) }
-  node
 }

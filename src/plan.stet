@@ -1,5 +1,6 @@
 // Decides, by age and size, which posts fill which issues and which go on waiting.
 import ./conversations { Entry }
+import ./links { answers }
 import ./post { Post }
 
 pub type ByteCount = Int where it > 0
@@ -111,10 +112,6 @@ fn breaks_between_replies(entries: [Entry]) -> List<Size> {
   }
 
   places
-}
-
-spec fn answers(reply: Post, other: Post) -> Bool {
-  other.id is some(id) and reply.answered_ids.has(id)
 }
 
 spec fn answers_none(replies: [Entry], others: [Entry]) -> Bool {
