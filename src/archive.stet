@@ -37,7 +37,7 @@ pub fn Item.name(self) -> Text { "{@kind.name}-{@number.zero_pad(4)}{@kind.exten
 fn Item.parse(name: Str) -> Item? {
   (word, rest) = name.cut('-')
   kind = try Kind.from_name(word)
-  number = try u32.of(try (try (try rest).strip_suffix(kind.extension)).parse_digits(10))
+  number = try (try (try rest).strip_suffix(kind.extension)).parse_digits(10)
   item = Item { kind, number }
   if item.name() == name { item } else { none }
 }
@@ -76,7 +76,8 @@ pub fn Archive.pending(self) -> read Pending? { @state.pending }
 
 // Writes the next file of this kind under its hidden name. `contents` is given the file's number.
 pub fn Archive.stage(edit self, kind: Kind, contents: fn(Int) -> List<u8>) -> Item {
-  item = Item { kind, number: @used.of(kind) + 1 }
+  number = @used.of(kind).checked_add(1) else fail io.error(@folder, :too_large)
+  item = Item { kind, number }
   io.save(@staged_path(item), contents(item.number))
   @used.include(item)
   item

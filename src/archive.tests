@@ -58,3 +58,29 @@ test "a second run is kept out" {
   _first = Archive.open("out", 0s)
   expect publish_all() fails io.Error { reason: :busy, .. }
 }
+
+test "any name that a file is staged under is read back" (kind: Kind, number: Int) {
+  item = Item { kind, number }
+  if number > 0 { expect Item.parse(item.name()) == item }
+}
+
+test "a number beyond 32 bits is published like any other" {
+  io.make_folders("out")
+  io.save("out/issue-4294967295.eml", "an old issue")
+  stage_one(:issue, should_commit: true)
+  expect publish_all() == ["issue-4294967296.eml"]
+}
+
+test "nothing is staged once the numbers have run out" {
+  io.make_folders("out")
+  io.save("out/issue-{Int.max_value()}.eml", "an old issue")
+  expect stage_one(:issue, should_commit: true) fails io.Error { reason: :too_large, .. }
+  expect io.list_names("out").size == 1
+}
+
+test "a name that's only like an issue's doesn't count" {
+  io.make_folders("out")
+  io.save("out/{each("issue-41.eml", "issue-00041.eml", "issue-0041.mbox")}", "notes")
+  stage_one(:issue, should_commit: true)
+  expect publish_all() == ["issue-0001.eml"]
+}
