@@ -50,7 +50,7 @@ pub fn run(
 fn recover(locked: Mailbox, name: Str, rules: Rules, edit archive: Archive, edit report: Report) {
   was_interrupted = archive.pending() is not none
   finish(locked, name, edit archive, edit report) catch Refusal(refusal) {
-    if not rules.may_abandon { fail refusal }
+    if not (rules.may_abandon and refusal is :changed_by_another) { fail refusal }
     return abandon(edit archive, edit report)
   }
 

@@ -222,7 +222,7 @@ test "a run that can be finished isn't abandoned, or applied to another mailbox"
   with_busy_mailbox(() => {
     interrupt_after_overwrite(:kill)
     write_file("other", "")
-    refused = run_command("other out")
+    refused = run_command(each("other out", "other out --abandon"))
     expect refused.exit_code == 1 and refused.stderr.contains("/here/mbox")
 
     expect run_command("mbox out --abandon").stdout
