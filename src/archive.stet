@@ -28,7 +28,25 @@ data State { committed: Numbers = Numbers {}, pending: Pending? = none }
 State is Bytes { is_saved = true }
 
 // An open folder, which other runs are kept out of. `used` also counts what's only staged.
-pub type Archive { folder: Path, lock: io.Lock, state: State, used: Numbers }
+pub type Archive {
+  folder: Path,
+  lock: io.Lock,
+  state: State,
+  used: Numbers,
+  pub readonly staged: ProofOnly<List<Staged>> = proof_only([]),  // since the last commit
+}
+  // The next number is above every one that's committed or staged.
+  claim every kind: Kind { @state.committed.of(kind) <= @used.of(kind) }
+  claim every file in @staged { file.item.number <= @used.of(file.item.kind) }
+  // Neither count ever goes back, so no number is used again.
+  claim every method {
+    every kind: Kind {
+      (old @used).of(kind) <= @used.of(kind)
+        and (old @state).committed.of(kind) <= @state.committed.of(kind)
+    }
+  }
+
+pub spec data Staged { item: Item, contents: List<u8> }
 
 pub data DamagedState { path: Text }
 
@@ -60,6 +78,10 @@ fn Numbers.include(edit self, item: Item) {
 
 // Opens the folder, and makes it if it's missing. `wait` limits the wait for another run.
 pub fn Archive.open(folder: Path, wait: Duration) -> Archive {
+  claim if succeeds {
+    result.staged.size == 0 and any load(_) returned saved { saved == result.state }
+  }
+
   io.make_folders(folder)
   lock = io.lock("{folder}/", wait)
   state = load(folder)
@@ -74,24 +96,70 @@ pub fn Archive.open(folder: Path, wait: Duration) -> Archive {
 
 pub fn Archive.pending(self) -> read Pending? { @state.pending }
 
-// Writes the next file of this kind under its hidden name. `contents` is given the file's number.
-pub fn Archive.stage(edit self, kind: Kind, contents: fn(Int) -> List<u8>) -> Item {
-  number = @used.of(kind).checked_add(1) else fail io.error(@folder, :too_large)
-  item = Item { kind, number }
-  io.save(@staged_path(item), contents(item.number))
+// Returns the number that the next file of this kind will have.
+pub fn Archive.next_number(self, kind: Kind) -> Int {
+  @used.of(kind).checked_add(1) else fail io.error(@folder, :too_large)
+}
+
+// Writes the next file of this kind under its hidden name.
+pub fn Archive.stage(edit self, kind: Kind, contents: [u8]) -> Item {
+  claim @pending() == (old self).pending()
+  claim if succeeds {
+    result == Item { kind, number: (old self).last_number(kind) + 1 }
+      and @staged == old @staged + [Staged { item: result, contents }]
+      and every other: Kind {
+        @last_number(other)
+          == if other == kind { result.number } else { (old self).last_number(other) }
+      }
+  }
+
+  // The file has been saved, durably and byte for byte.
+  claim if succeeds {
+    any io.save(path, saved, is_durable) returned _ {
+      path == @staged_path(result) and saved == contents and is_durable
+    }
+  }
+
+  item = Item { kind, number: @next_number(kind) }
+  io.save(@staged_path(item), contents)
   @used.include(item)
+  @staged = proof_only(@staged + [Staged { item, contents }])
   item
 }
 
 // Commits whatever has been staged, and records what remains to be done to the mailbox.
 pub fn Archive.commit(edit self, take pending: Pending?) {
+  claim if succeeds {
+    @pending() == pending
+      and @staged.size == 0
+      and (every file in old @staged { @is_committed(file.item) })
+      and any save(_, saved) returned _ { saved == @state }
+  }
+
   state = State { committed: @used, pending }
   save(@folder, state)
   @state = state
+  @staged = proof_only([])
 }
 
 // Gives each committed file its name, in order, and discards those that a crash left uncommitted.
 pub fn Archive.publish(self, on_published: fn(Item)) {
+  // A file appears only if it's committed, whole and in place of no other.
+  claim never uses files except [files.read, io.remove, io.rename_new]
+  claim before io.rename_new(from, _, is_durable) {
+    is_durable
+      and last Archive.staged_path(_, item) returned path
+      and path == from
+      and @is_committed(item)
+  }
+
+  // A committed one is never discarded, unless it's a second name for the published file.
+  claim before io.remove(removed, _) {
+    last Archive.staged_path(_, item) returned path
+      and path == removed
+      and (not @is_committed(item) or last io.is_same_file(removed, _) returned true)
+  }
+
   staged =
     io.list_names(@folder).filter_map(name => Item.parse(try name.strip_prefix(staged_prefix)))
   for item in staged.sorted_by(item => item.number) {
@@ -118,3 +186,9 @@ fn load(folder: Path) -> State {
 }
 
 fn save(folder: Path, state: State) { io.save(state_path(folder), bytes.encode(state)) }
+
+pub spec fn Archive.last_number(self, kind: Kind) -> Int { @used.of(kind) }
+
+spec fn Archive.is_committed(self, item: Item) -> Bool {
+  item.number <= @state.committed.of(item.kind)
+}

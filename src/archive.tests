@@ -5,7 +5,7 @@ with Fs, Disk, FileInfo, FileControl = FakeDisk.new()
 // Opens the folder as a new run would, and stages one file.
 fn stage_one(kind: Kind, should_commit: Bool) {
   var archive = Archive.open("out", 0s)
-  _ = archive.stage(kind, number => "number {number}".into_bytes())
+  _ = archive.stage(kind, "number {archive.next_number(kind)}")
   if should_commit { archive.commit(none) }
 }
 

@@ -61,7 +61,7 @@ fn recover(locked: Mailbox, name: Str, rules: Rules, edit archive: Archive, edit
 // posts that were to stay.
 fn abandon(edit archive: Archive, edit report: Report) {
   pending = copy archive.pending() else panic("only a pending removal is refused")
-  item = archive.stage(:rescued, _ => pending.removal.kept)
+  item = archive.stage(:rescued, pending.removal.kept)
   report.details[item] = "the posts that were to stay in the mailbox"
   archive.commit(none)
   archive.publish(published => report.published.push(published))
@@ -87,7 +87,7 @@ fn begin(
   var posts = List<Post>()
   for delivery in found {
     if delivery.flaw is some(flaw) {
-      item = archive.stage(:incomplete, _ => copy delivery.bytes)
+      item = archive.stage(:incomplete, delivery.bytes)
       report.details[item] = flaw.description
     } else {
       posts.push(post.read(posts.size, delivery.bytes, rules.local_zone))
@@ -98,7 +98,7 @@ fn begin(
   entries = conversations.arrange(posts)
   planned = plan.make(entries, rules.policy, now)
   for batch in planned.issues {
-    item = archive.stage(:issue, number => issue.render(rules.title, number, now, batch))
+    item = archive.stage(:issue, issue.render(rules.title, archive.next_number(:issue), now, batch))
     report.details[item] = batch.size.with_noun("post", "posts")
   }
 
