@@ -192,3 +192,6 @@ pub spec fn Archive.last_number(self, kind: Kind) -> Int { @used.of(kind) }
 spec fn Archive.is_committed(self, item: Item) -> Bool {
   item.number <= @state.committed.of(item.kind)
 }
+
+// No removal is under way, and nothing has been staged for the next.
+pub spec fn Archive.is_idle(self) -> Bool { @state.pending is none and @staged.size == 0 }

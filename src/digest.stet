@@ -1,9 +1,9 @@
 // One run: finish what an earlier run left undone, and then publish what's due.
 import io
 import zone
-import ./archive { Archive, Pending }
-import ./conversations
-import ./deliveries
+import ./archive { Archive, Pending, Staged }
+import ./conversations { Entry }
+import ./deliveries { Delivery }
 import ./issue
 import ./mailbox { Mailbox }
 import ./plan
@@ -48,6 +48,9 @@ pub fn run(
 }
 
 fn recover(locked: Mailbox, name: Str, rules: Rules, edit archive: Archive, edit report: Report) {
+  proved require archive.staged.size == 0
+  claim if succeeds { archive.is_idle() }
+
   was_interrupted = archive.pending() is not none
   finish(locked, name, edit archive, edit report) catch Refusal(refusal) {
     if not (rules.may_abandon and refusal is :changed_by_another) { fail refusal }
@@ -76,6 +79,44 @@ fn begin(
   edit archive: Archive,
   edit report: Report,
 ) -> Size {
+  proved require archive.is_idle()
+
+  // The plan is made, by the run's rules, from each complete delivery in the mailbox, once.
+  claim Mailbox.read.calls.size <= 1, deliveries.split.calls.size <= 1, plan.make.calls.size <= 1
+  claim before plan.make(entries, policy, now) {
+    policy == rules.policy
+      and Clock.now returned now
+      and last Mailbox.read returned contents
+      and last deliveries.split(contents) returned found
+      and last conversations.arrange(posts) returned arranged
+      and posts.map(post => post.bytes) == bytes_of_complete(found)
+      and entries == arranged
+  }
+
+  // What's committed is each incomplete delivery and then each planned issue, and the removal of
+  // everything but the posts that wait. So each delivery is in one file, or stays in the mailbox.
+  claim before Archive.commit(committing, pending) {
+    last Mailbox.read returned contents
+      and last deliveries.split returned found
+      and last plan.make returned planned
+      and are_files_for(committing.staged, incomplete_in(found), planned.issues)
+      and pending is some(saved)
+      and saved.mailbox == name
+      and saved.removal.old_size == contents.size
+      and saved.removal.stage == :overwriting(contents)
+      and is_mailbox_of(saved.removal.kept, planned.waiting)
+      and Mailbox.sync returned _
+  }
+
+  // That's committed, once, unless there's nothing to publish or set aside.
+  claim Archive.commit.calls.size <= 1
+  claim if succeeds {
+    last deliveries.split returned found
+      and last plan.make returned planned
+      and (Archive.commit returned _
+        or (incomplete_in(found).size == 0 and planned.issues.size == 0))
+  }
+
   contents = locked.read()
   found = deliveries.split(contents)
 
@@ -84,42 +125,88 @@ fn begin(
     fail Refusal.not_a_mailbox
   }
 
-  var posts = List<Post>()
-  for delivery in found {
-    if delivery.flaw is some(flaw) {
-      item = archive.stage(:incomplete, delivery.bytes)
-      report.details[item] = flaw.description
-    } else {
-      posts.push(post.read(posts.size, delivery.bytes, rules.local_zone))
-    }
-  }
-
+  stage_incomplete(found, edit archive, edit report)
   now = Clock.now()
-  entries = conversations.arrange(posts)
+  entries = conversations.arrange(read_posts(found, rules.local_zone))
   planned = plan.make(entries, rules.policy, now)
-  for batch in planned.issues {
-    item = archive.stage(:issue, issue.render(rules.title, archive.next_number(:issue), now, batch))
-    report.details[item] = batch.size.with_noun("post", "posts")
-  }
+  stage_issues(planned.issues, rules.title, now, edit archive, edit report)
 
   if planned.waiting.size < found.size {
-    var kept = List<u8>()
-    for entry in planned.waiting.sorted_by(entry => entry.post.position) {
-      kept.extend(entry.post.bytes)
-    }
-
     // Recovery counts on finding these contents again, even if a mailer didn't sync them.
     locked.sync()
-    archive.commit(Pending { mailbox: name, removal: Removal(contents, kept) })
+    archive.commit(Pending {
+      mailbox: name,
+      removal: Removal(contents, mailbox_of(planned.waiting)),
+    })
   }
 
   planned.waiting.size
+}
+
+fn stage_incomplete(found: [Delivery], edit archive: Archive, edit report: Report) {
+  proved require archive.staged.size == 0
+  claim if succeeds { are_set_aside(archive.staged, incomplete_in(found)) }
+
+  for at, delivery in found {
+    invariant are_set_aside(archive.staged, incomplete_in(found[..at]))
+
+    if delivery.flaw is some(flaw) {
+      item = archive.stage(:incomplete, delivery.bytes)
+      report.details[item] = flaw.description
+    }
+  }
+}
+
+fn read_posts(found: [Delivery], local_zone: zone.Zone) -> List<Post> {
+  from found
+  claim result.map(post => post.bytes) == bytes_of_complete(found)
+  claim every at, post in result { post.position == at }
+
+  var posts = List<Post>()
+  for delivery in found {
+    if delivery.flaw is none {
+      posts.push(post.read(posts.size, delivery.bytes, local_zone))
+    }
+  }
+
+  posts
+}
+
+fn stage_issues(
+  issues: [[Entry]],
+  title: Str,
+  now: Moment,
+  edit archive: Archive,
+  edit report: Report,
+) {
+  spec earlier = old archive.staged
+  claim if succeeds {
+    earlier.is_prefix_of(archive.staged) and are_issues(archive.staged[earlier.size..], issues)
+  }
+
+  for at, batch in issues {
+    invariant earlier.is_prefix_of(archive.staged)
+      and are_issues(archive.staged[earlier.size..], issues[..at])
+    invariant at == 0
+      or archive.staged[earlier.size].item.number + at - 1 == archive.last_number(:issue)
+
+    item = archive.stage(:issue, issue.render(title, archive.next_number(:issue), now, batch))
+    report.details[item] = batch.size.with_noun("post", "posts")
+  }
+}
+
+// Returns a mailbox that has just these posts, in the order that they came.
+fn mailbox_of(entries: [Entry]) -> List<u8> {
+  claim is_mailbox_of(result, entries)
+
+  entries.sorted_by(entry => entry.post.position).flat_map(entry => copy entry.post.bytes)
 }
 
 // Publishes what's committed, and takes it out of the mailbox. Recovery is just this, done again.
 fn finish(locked: Mailbox, name: Str, edit archive: Archive, edit report: Report) {
   // Nothing leaves the mailbox until the files that hold it have been published.
   claim before take_step(_, _) { Archive.publish returned _ }
+  claim if succeeds and old archive.staged.size == 0 { archive.is_idle() }
 
   archive.publish(item => report.published.push(item))
   while archive.pending() is some(pending) {
@@ -143,5 +230,46 @@ fn take_step(locked: Mailbox, removal: Removal) -> Removal? {
     }
     :cut_to(size) => if locked.cut_to(size, seen_size: found.size) { none } else { removal }
     :conflict => fail Refusal.changed_by_another
+  }
+}
+
+spec fn bytes_of_complete(found: [Delivery]) -> [[u8]] {
+  found.filter(delivery => delivery.flaw is none).map(delivery => delivery.bytes)
+}
+
+spec fn incomplete_in(found: [Delivery]) -> [Delivery] {
+  found.filter(delivery => delivery.flaw is not none)
+}
+
+spec fn are_files_for(files: [Staged], incomplete: [Delivery], issues: [[Entry]]) -> Bool {
+  incomplete.size <= files.size
+    and are_set_aside(files[..incomplete.size], incomplete)
+    and are_issues(files[incomplete.size..], issues)
+}
+
+// There's a file for each delivery, with exactly its bytes.
+spec fn are_set_aside(files: [Staged], incomplete: [Delivery]) -> Bool {
+  files.size == incomplete.size and every at, file in files {
+    file.item.kind == :incomplete and file.contents == incomplete[at].bytes
+  }
+}
+
+// There's a file for each issue, with its posts, and they're numbered in order with no gap.
+spec fn are_issues(files: [Staged], issues: [[Entry]]) -> Bool {
+  files.size == issues.size and every at, file in files {
+    file.item.kind == :issue
+      and file.item.number == files[0].item.number + at
+      and issue.has_posts(file.contents, issues[at])
+  }
+}
+
+// The bytes are those of the posts, each once, in the order that they came.
+spec fn is_mailbox_of(bytes: [u8], entries: [Entry]) -> Bool {
+  any ordered: List<Entry> {
+    is_permutation(ordered, entries)
+      and (every at in 1..ordered.size {
+        ordered[at - 1].post.position <= ordered[at].post.position
+      })
+      and bytes == ordered.flat_map(entry => entry.post.bytes)
   }
 }

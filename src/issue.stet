@@ -16,6 +16,7 @@ pub fn render(title: Str, number: Int, date: Moment, entries: [Entry]) -> List<u
   claim result
     == front(title, number, date, entries, boundary_tag(entries)).bytes
       + digest_of(entries, boundary_tag(entries))
+  claim has_posts(result, entries)
 
   tag = boundary_tag(entries)
   var out = front(title, number, date, entries, tag).into_bytes()
@@ -114,6 +115,12 @@ fn add_unquoted(edit out: List<u8>, message: [u8]) {
     out.extend(if is_quoted { rest[1..end] } else { rest[..end] })
     rest = rest[end..]
   }
+}
+
+// The file ends with a digest of just these posts.
+pub spec fn has_posts(file: [u8], entries: [Entry]) -> Bool {
+  opaque
+  any tag: Text { file.ends_with(digest_of(entries, tag)) }
 }
 
 // A MIME digest of these posts, and the end of the issue.
