@@ -8,7 +8,7 @@ import ./issue
 import ./mailbox { Mailbox }
 import ./plan
 import ./post { Post }
-import ./removal { Removal }
+import ./removal { Removal, is_image }
 import ./separator
 
 // `may_abandon` lets the run give up an earlier removal that can't be finished.
@@ -35,6 +35,29 @@ pub fn run(
   claim before Mailbox.overwrite(_, _) { last Removal.next_step returned :overwrite }
   claim before Mailbox.cut_to(_, size, _) {
     last Removal.next_step returned step and step == :cut_to(size)
+  }
+
+  // A removal is begun, advanced or given up only by these, and no file is changed in another way.
+  claim never uses Archive.commit except [begin, finish, abandon]
+  claim never uses Archive.stage except [begin, abandon]
+  claim never uses take_step except [finish]
+  claim never uses Mailbox.overwrite except [take_step]
+  claim never uses Mailbox.cut_to except [take_step]
+  claim never uses files except [
+    files.read,
+    mailbox.with_locks,
+    Mailbox.overwrite,
+    Mailbox.cut_to,
+    Mailbox.sync,
+    Archive.open,
+    Archive.stage,
+    Archive.commit,
+    Archive.publish,
+  ]
+
+  // It's given up only if the user allows that, and the mailbox has been edited.
+  claim before abandon(_, _) {
+    rules.may_abandon and last Removal.next_step returned :conflict
   }
 
   name = io.real_path(location.path)
@@ -206,6 +229,17 @@ fn mailbox_of(entries: [Entry]) -> List<u8> {
 fn finish(locked: Mailbox, name: Str, edit archive: Archive, edit report: Report) {
   // Nothing leaves the mailbox until the files that hold it have been published.
   claim before take_step(_, _) { Archive.publish returned _ }
+
+  // Each step is one of the saved removal, on its own mailbox, and what's saved next is its result.
+  claim before take_step(_, removal) {
+    last Archive.pending returned some(saved) and saved == Pending { mailbox: name, removal }
+  }
+
+  claim before Archive.commit(_, pending) {
+    last take_step returned remaining
+      and pending == remaining.map(removal => Pending { mailbox: name, removal })
+  }
+
   claim if succeeds and old archive.staged.size == 0 { archive.is_idle() }
 
   archive.publish(item => report.published.push(item))
@@ -218,6 +252,27 @@ fn finish(locked: Mailbox, name: Str, edit archive: Archive, edit report: Report
 
 // Takes a removal's next step, and returns what's left of it.
 fn take_step(locked: Mailbox, removal: Removal) -> Removal? {
+  // The step is decided from what the mailbox holds now, and writes just the removal's image.
+  claim before Removal.next_step(deciding, found) {
+    deciding == removal and last Mailbox.read returned contents and contents == found
+  }
+
+  claim before Mailbox.overwrite(_, bytes) { is_image(removal, bytes) }
+  claim before Mailbox.cut_to(_, _, seen_size) {
+    last Mailbox.read returned found and found.size == seen_size
+  }
+
+  // A step counts as taken only once the mailbox has been changed, and synced.
+  claim if succeeds {
+    last Removal.next_step returned step and match step {
+      :overwrite => Mailbox.overwrite returned _
+        and result == Removal { ..removal, stage: :overwritten }
+      :restart(next) => Mailbox.sync returned _ and result == next
+      :cut_to(_) => result == if Mailbox.cut_to returned true { none } else { removal }
+      :conflict => false
+    }
+  }
+
   found = locked.read()
   match removal.next_step(found) {
     :overwrite => {

@@ -41,9 +41,20 @@ pub fn with_locks<E>(location: Location, wait: Duration, work: fn(Mailbox) fails
 
 pub fn Mailbox.read(self) -> List<u8> { @file.read_all() }
 
-pub fn Mailbox.sync(self) { @file.sync() }
+pub fn Mailbox.sync(self) {
+  claim if succeeds { io.File.sync returned _ }
+
+  @file.sync()
+}
 
 pub fn Mailbox.overwrite(self, bytes: [u8]) {
+  // It writes just these bytes, at the start, and syncs them.
+  claim never uses files except [io.File.write_at, io.File.sync]
+  claim before io.File.write_at(_, at, written) { at == 0 and written == bytes }
+  claim if succeeds {
+    io.File.write_at returned _ and after io.File.write_at returned _ { io.File.sync returned _ }
+  }
+
   @file.write_at(0, bytes)
   @file.sync()
 }
@@ -51,6 +62,15 @@ pub fn Mailbox.overwrite(self, bytes: [u8]) {
 // Cuts the mailbox to `size`, unless a writer that ignores the locks has changed it from
 // `seen_size`. Returns whether it did.
 pub fn Mailbox.cut_to(self, size: Size, seen_size: Size) -> Bool {
+  claim never uses files except [files.read, io.File.resize, io.File.sync]
+  claim before io.File.resize(_, cut) {
+    cut == size and last io.File.size returned found and found == seen_size
+  }
+
+  claim if succeeds and result {
+    io.File.resize returned _ and after io.File.resize returned _ { io.File.sync returned _ }
+  }
+
   if @file.size() != seen_size { return false }
   @file.resize(size)
   @file.sync()
@@ -59,6 +79,13 @@ pub fn Mailbox.cut_to(self, size: Size, seen_size: Size) -> Bool {
 
 // Takes all the locks or none, so that a mailer that takes them in another order can't deadlock.
 fn try_lock(location: Location) -> Mailbox? {
+  // A Mailbox is only returned with all its locks, each exclusive.
+  claim if succeeds and result is not none {
+    FileControl.flock(_, :exclusive) returned :done
+      and Disk.lock(_, 0, 1 << 61, :exclusive) returned :done
+      and (location.lock_path is none or try_dot_lock returned true)
+  }
+
   file = io.open_to_write(location.path, create: false)
   if file.stat().kind is not :file { fail file.error(:not_file) }
 
@@ -84,6 +111,8 @@ fn try_lock(location: Location) -> Mailbox? {
 }
 
 fn try_dot_lock(path: Path) -> Bool {
+  claim if succeeds and result { io.save_new(path) returned _ }
+
   if is_stale(path) { io.remove(path, durable: false) }
   io.save_new(path, own_dot_lock(), wait: 0s) catch e {
     if e.reason is :exists | :busy { return false }

@@ -95,7 +95,7 @@ fn Removal.is_partly_overwritten(self, original: [u8], found: [u8]) -> Bool {
 
 spec fn image_byte(removal: Removal, at: Int) -> u8 { removal.kept.get(at) else filler }
 
-spec fn is_image(removal: Removal, bytes: [u8]) -> Bool {
+pub spec fn is_image(removal: Removal, bytes: [u8]) -> Bool {
   bytes.size == removal.old_size
     and every at in 0..bytes.size { bytes[at] == image_byte(removal, at) }
 }
