@@ -73,3 +73,14 @@ test "mail that was added without a lock stops a cut" {
     expect mailbox.cut_to(1, seen_size: 4) and mailbox.read() == "m".bytes
   })
 }
+
+test "a mailbox that's replaced as it's being locked is opened again" {
+  io.save("new", "newer mail")
+  _ = tasks.map_index(2, task => if task == 0 {
+    with_locks(location(), 1s, mailbox => { expect mailbox.read() == "newer mail".bytes })
+  } else {
+    io.rename("new", "mbox")
+  })
+
+  expect Fs.files.keys() == ["mbox"]
+}

@@ -21,18 +21,23 @@ fn with_mailbox(contents: Str, scene: fn()) {
   scenarios.run(main, autostart: false, files: [("mbox", contents)], scene)
 }
 
-// Returns the subjects of the posts in each issue.
-fn issues() -> List<List<Text>> {
+// Returns the messages in each issue, as a mail program finds them.
+fn issued_messages() -> List<List<Text>> {
   var found = List<List<Text>>()
   while read_file("out/issue-{(found.size + 1).zero_pad(4)}.eml") is some(text) {
     (root, problems) = mime.parse(text, mime.Limits {})
     expect problems.is_empty()
-    found.push(root.parts[1].parts.map(part => {
-      mime.Headers.parse(part.body).get_text("subject") else panic("every post has a subject")
-    }))
+    found.push(root.parts[1].parts.map(part => part.body.utf8_lossy()))
   }
 
   found
+}
+
+// Returns the subjects of the posts in each issue.
+fn issues() -> List<List<Text>> {
+  issued_messages().map(messages => messages.map(message => {
+    mime.Headers.parse(message).get_text("subject") else panic("every post has a subject")
+  }))
 }
 
 test "full issues are published, and the rest waits until it's overdue" with scenarios {
@@ -80,6 +85,16 @@ test "a mailbox that stays locked is left for later" with scenarios {
     expect issues().is_empty()
     expect run_command("mbox out --max-age 0s --no-dot-lock").exit_code == 0
     expect issues() == [["a"]]
+  })
+}
+
+test "a damaged state stops the run before it touches the mailbox" with scenarios {
+  message = mail("a")
+  with_mailbox(message, () => {
+    write_file("out/.state", "nonsense")
+    expect run_command("mbox out --max-age 0s")
+      == CommandResult { exit_code: 1, stderr: "digest: out/.state is damaged\n" }
+    expect read_file("mbox") == message and issues().is_empty()
   })
 }
 
@@ -248,5 +263,81 @@ test "a run that's waiting for a lock stops at once" with scenarios {
     process.signal(:term)
     expect process.wait_for_exit(1s) == 143
     expect read_file("mbox.lock") == "4711\n" and issues().is_empty()
+  })
+}
+
+// ## Any history
+
+type Event =
+  | post
+  | reply             // It answers the latest post.
+  | overtaking_reply  // It arrives just ahead of the post that it answers.
+  | torn_post(size: TornSize)
+  | half_a_day
+  | whole_run
+  | killed_run(operation: KillPoint)
+  | power_cut
+
+type TornSize = Int where 1 <= it < post_size
+type KillPoint = Int where 1 <= it <= 120
+type History = List<Event> where it.size <= 16
+
+// What mailers have delivered. `replies` pairs each reply with the post that it answers.
+data Delivered { messages: List<Text> = [], replies: List<(Int, Int)> = [], torn: Text = "" }
+
+// Returns the next message's delivery.
+fn Delivered.add(edit self, answered: Int? = none) -> Text {
+  delivery = mail("m{@messages.size}", answered.map(number => "m{number}") else "")
+  if answered is some(number) { @replies.push((@messages.size, number)) }
+  @messages.push(copy delivery[delivery.find_or_end('\n') + 1..delivery.size - 1])
+  delivery
+}
+
+fn play(event: Event, edit delivered: Delivered) {
+  count = delivered.messages.size
+  match event {
+    :post => deliver(delivered.add())
+    :reply => deliver(delivered.add(if count > 0 { count - 1 } else { none }))
+    :overtaking_reply => {
+      question = delivered.add()
+      deliver(delivered.add(count) + question)
+    }
+    :torn_post(size) => {
+      stump = copy mail("torn")[..size]
+      deliver(stump)
+      delivered.torn.add(stump)
+    }
+    :half_a_day => scenarios.move_clock(12h)
+    :whole_run => { expect run_command(command).exit_code == 0 }
+    :killed_run(operation) => _ = kill_at(operation)
+    :power_cut => scenarios.power_loss()
+  }
+}
+
+test "after any history, each message is read once, whole, and after what it answers" (
+  history: History,
+) with scenarios {
+  set_time_limit(120s)
+  with_mailbox("", () => {
+    var delivered = Delivered {}
+    for event in history { play(event, edit delivered) }
+    expect run_command("{command} --max-age 0s").exit_code == 0
+    expect read_file("mbox") == ""
+
+    digests = issued_messages()
+    expect digests.all(messages => 1 <= messages.size <= 2)
+    in_order = digests.flat_map(messages => messages)
+    expect in_order.sorted() == delivered.messages.sorted()
+    for (reply, answered) in delivered.replies {
+      expect (try in_order.find(delivered.messages[answered]))
+        < (try in_order.find(delivered.messages[reply]))
+    }
+
+    var set_aside = List<Text>()
+    while read_file("out/incomplete-{(set_aside.size + 1).zero_pad(4)}.mbox") is some(text) {
+      set_aside.push(text)
+    }
+
+    expect set_aside.join("") == delivered.torn
   })
 }

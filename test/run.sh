@@ -31,3 +31,9 @@ grep -qF '1. Saturn (Ann Lee)' issues/issue-0001.eml
 # The mailbox is the same file, now empty, and nothing is left beside it.
 test "$(stat -c '%i %a %s' spool/club)" = "$identity 0"
 test "$(ls -A spool)" = club
+
+# Only a plain file is taken for a mailbox.
+status=0
+"$PROGRAM" /dev/null issues 2> refusal || status=$?
+test "$status" = 1
+grep -qF /dev/null refusal
