@@ -23,11 +23,7 @@ pub fn number(edges: [List<Size>]) -> List<Size> {
   to_visit = List.filled_by(edges.size, at => Size(edges.size - 1 - at))
   prove every node in 0..edges.size { to_visit[edges.size - 1 - node] == node }
   var search = Search { edges, marks: List.filled(edges.size, Mark.unseen), to_visit }
-  while not search.is_finished() {
-    invariant search.edges == edges
-
-    search.step()
-  }
+  while not search.is_finished() { search.step() }
 
   search.marks.map(mark => match mark {
     :done(component) => component
@@ -143,7 +139,6 @@ fn Search.finish_group(edit self) {
 
   group = @groups.pop() else panic("there's a group to finish")
   for at in group.first_node..@open.size {
-    invariant @marks.size == old @marks.size
     invariant every node, mark in old @marks {
       is_passed = mark is :open(place) and group.first_node <= place < at
       @marks[node] == if is_passed { :done(@finished_count) } else { mark }

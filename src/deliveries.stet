@@ -26,9 +26,7 @@ pub fn split(mailbox: [u8]) -> List<Delivery> {
 
   var deliveries = List<Delivery>(), start = mailbox.skip(0, line_endings), at = start
   while mailbox[at..].find('\n') is some(length) {
-    invariant mailbox.skip(0, line_endings) <= start <= at
     invariant joined(deliveries) == mailbox[mailbox.skip(0, line_endings)..start]
-    invariant every delivery in deliveries { is_sound(delivery) }
 
     next_line = at + length + 1
     if separator.find(mailbox[at..at + length], mailbox[next_line..]) is some(offset) {

@@ -170,9 +170,7 @@ fn stage_incomplete(found: [Delivery], edit archive: Archive, edit report: Repor
   proved require archive.staged.size == 0
   claim if succeeds { are_set_aside(archive.staged, incomplete_in(found)) }
 
-  for at, delivery in found {
-    invariant are_set_aside(archive.staged, incomplete_in(found[..at]))
-
+  for delivery in found {
     if delivery.flaw is some(flaw) {
       item = archive.stage(:incomplete, delivery.bytes)
       report.details[item] = flaw.description

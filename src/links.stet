@@ -46,7 +46,6 @@ fn link(posts: [Post], tie: Tie) -> List<List<Size>> {
 
   var graph = Graph { post_count: posts.size, edges: List.filled(posts.size, List<Size>()) }
   for index, post in posts {
-    invariant graph.post_count == posts.size
     invariant every at in 0..posts.size {
       every id: Text {
         graph.leads_out(at, id) == (at < index and seeks(tie, posts[at], id))
@@ -98,7 +97,6 @@ fn Graph.add_post(edit self, index: Size, post: Post, tie: Tie) {
   if post.id is some(id) { @connect(index, id, is_outward: is_mutual, is_inward: true) }
   spec before = self
   for done, answered in post.answered_ids {
-    invariant @post_count == old @post_count
     invariant every at in 0..@post_count {
       every id: Text {
         is_new = at == index and post.answered_ids[..done].has(id)

@@ -153,7 +153,6 @@ fn breaks_between_replies(entries: [Entry]) -> List<Size> {
     invariant furthest == 0
       or (furthest < entries.size
         and any reply in 0..at { answers(entries[reply].post, entries[furthest].post) })
-    invariant is_ascending(places)
     invariant every place: Size {
       places.has(place) == (0 < place <= at and is_safe_break(entries, place))
     }

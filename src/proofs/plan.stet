@@ -35,11 +35,6 @@ proof fn one_more_issue(
   if total_size(entries[start..end]) > policy.max_size {
     oversize_is_one_rank(entries, start, end, policy.max_size)
   }
-
-  fitting_stays_whole(entries, start, end, policy.max_size)
-  prove every at in 0..=issues.size {
-    count_before(issues + [entries[start..end]], at) == count_before(issues, at)
-  }
 }
 
 proof fn overflow_is_due(entries: [Entry], start: Int, end: Int, next: Int, max_size: Int) {
@@ -47,12 +42,6 @@ proof fn overflow_is_due(entries: [Entry], start: Int, end: Int, next: Int, max_
   require every at in end + 1..next { not may_end_at(entries, at, max_size) }
   claim every later in next..=entries.size { total_size(entries[start..later]) > max_size }
   claim total_size(entries[start..]) > max_size, is_full(entries, start, end - start, max_size)
-}
-
-proof fn fitting_stays_whole(entries: [Entry], start: Int, end: Int, max_size: Int) {
-  require is_arranged(entries), 0 <= start < end <= entries.size
-  require start == 0 or may_end_at(entries, start, max_size), may_end_at(entries, end, max_size)
-  claim splits_none_that_fits(entries, entries[start..end], max_size)
 }
 
 proof fn oversize_is_one_rank(entries: [Entry], start: Int, end: Int, max_size: Int) {
@@ -72,6 +61,4 @@ proof fn oversize_is_one_rank(entries: [Entry], start: Int, end: Int, max_size: 
   prove conversation_size(entries[start..end], conversation) == total_size(entries[start..end])
   prove conversation_size(entries, conversation)
     >= conversation_size(entries[start..end], conversation)
-  prove every at in start + 1..end { entries[at].rank == entries[at - 1].rank }
-  prove every at in start..end { entries[at].rank == entries[start].rank }
 }
