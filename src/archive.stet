@@ -185,7 +185,15 @@ fn load(folder: Path) -> State {
   bytes.try_decode<State>(saved) else fail DamagedState { path: state_path(folder).display() }
 }
 
-fn save(folder: Path, state: State) { io.save(state_path(folder), bytes.encode(state)) }
+fn save(folder: Path, state: State) {
+  claim if succeeds {
+    any io.save(path, saved, is_durable) returned _ {
+      path == state_path(folder) and saved == bytes.encode(state) and is_durable
+    }
+  }
+
+  io.save(state_path(folder), bytes.encode(state))
+}
 
 pub spec fn Archive.last_number(self, kind: Kind) -> Int { @used.of(kind) }
 

@@ -60,6 +60,11 @@ pub fn run(
     rules.may_abandon and last Removal.next_step returned :conflict
   }
 
+  // A run that succeeds has looked at the mailbox, and finished what it began.
+  claim if succeeds {
+    begin returned _ and after begin returned _ { finish returned _ }
+  }
+
   name = io.real_path(location.path)
   var archive = Archive.open(folder, wait)
   mailbox.with_locks(location, wait, locked => {

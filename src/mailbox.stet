@@ -22,6 +22,17 @@ pub type Mailbox { file: io.File }
 // Runs `work` with the mailbox locked. Fails with `busy` if locking it takes longer than `wait`.
 // A cancel only ends the wait, so that the mailbox isn't left locked or half rewritten.
 pub fn with_locks<E>(location: Location, wait: Duration, work: fn(Mailbox) fails E) {
+  // Locking writes to no file that's there.
+  claim never uses files except [
+    files.read,
+    io.open_to_write,
+    FileControl.flock,
+    Disk.lock,
+    io.save_new,
+    io.remove,
+    work,
+  ]
+
   deadline = Clock.monotonic() + wait
   loop {
     if try_lock(location) is some(mailbox) {
