@@ -6,7 +6,7 @@
   - A delivery that's cut just after the `>` at the start of a line makes the next `From ` line look quoted. The two are published as one post.
   - A whole message with a line that ends in a dated `From ` line, and a header field on the next line, looks like two deliveries. Its first part is set aside.
 - **Is a header with nothing after its blank line a whole message?** It's taken to be cut off, and is set aside. A message with an empty body needs the mailbox's own closing blank line as well.
-- **What if posts answer each other in a circle?** One of them has to come first, so they all go in the same issue, whatever its size.
+- **What if posts answer each other in a circle?** One of them has to come first, so they all go in the same issue, whatever its size. That's the one exception to rule 2.
 
 ## Rules that must always hold
 1. Every complete message appears in exactly one issue, even across a crash or a power cut.
@@ -19,14 +19,15 @@
 
 ## Other rules
 - A post answers every ID in its In-Reply-To and References. Subjects don't link posts.
+- An ID needs no angle brackets, unless its field has others that do have them. Text after a `(` is a comment, even if it's never closed.
 - A reply doesn't wait for a message that hasn't arrived, or that was set aside.
 - Two deliveries of one message are two posts, and a reply follows both.
 - A post's age comes from its `From ` line, in local time unless that names a zone. With no valid time, or one over 26 hours ahead, it's due at once.
 - In an issue, a line that begins with `>From `, or with more `>`, loses one `>` (mboxrd). Posts keep all their header fields.
 - The contents list shortens a subject or a name to 300 bytes.
-- Numbers go on from the highest that was ever used or is in the folder, so a file named issue-0041.eml makes the next issue 42.
+- Numbers go on from the highest that was ever used or is in the folder, so a file named issue-0041.eml makes the next issue 42. A run that would need a number above 2^63 - 1 fails, and removes nothing.
 - Blank lines at the top of the mailbox are dropped. So are zeros that a second power cut leaves exactly where a run's own filler was.
 - A missing mailbox is an error. So is a file with no sign of a delivery, which is left alone.
 - Another program's MAILBOX.lock is broken once it's 20 minutes old, and one of this program's as soon as its run has died.
 - After SIGTERM, SIGINT or SIGHUP, a run that has the locks gets a minute to finish.
-- A folder with an interrupted run refuses any other mailbox. Always use the same folder for a mailbox, since its recovery is kept there.
+- A folder with an interrupted run refuses any other mailbox, even with `--abandon`. Always use the same folder for a mailbox, since its recovery is kept there.

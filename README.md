@@ -65,17 +65,20 @@ Mailers have to take at least one of the three locks that the program takes: fcn
 Don't edit the mailbox in between. If the next run finds that someone has, it leaves the mailbox alone and fails. To go on, delete from the mailbox the posts that are already in issues, and run once with `--abandon`. That saves the posts that were to stay as `rescued-NNNN.mbox`. Append any that the mailbox has lost.
 
 ## What's proved, and what's tested
-Proved, for every input:
-- Grouping posts and planning issues neither loses nor repeats a post.
-- No post is planned for an earlier issue than a waiting post whose ID it names, or for any issue while that post stays behind.
-- The posts that stay wouldn't fill an issue, and none is overdue or dated over 26 hours ahead.
-- Whatever the mailbox holds, recovery decides to overwrite only its old contents and the run's own writes, and to drop only zeros. If those are intact, it goes on, and keeps what has been appended.
-- The mailbox is overwritten or cut only on such a decision. Finishing a run takes no such step until publishing has succeeded.
+The proofs cover every input, for runs that come to an end without a panic. Nothing below rests on a check at run time.
 
-Only tested:
-- Splitting the mailbox (with a delivery cut at every byte), reading headers and IDs, and the text of an issue.
-- Keeping conversations together, the order inside an issue, and the size limit, on generated posts.
-- That the steps add up to each message appearing exactly once. Simulations try kills, power cuts, disk failures and overlapping runs, with mail arriving before the recovery.
-- The locks. test/mailers.py races the built program against mailers of each kind, and kills it at random.
+| Proved | Where the proof stops, and tests take over |
+|-|-|
+| **Splitting.** The deliveries, put together, are the mailbox's bytes, apart from blank lines at its top. One is taken for complete only if it begins with `From ` and ends with a blank line. | That the cuts fall between messages, and which deliveries are complete. Tests cut a delivery at every byte. |
+| **Nothing is lost or repeated by a run.** What it commits has each incomplete delivery in a file of its own, byte for byte. Each complete one is either in one issue, or among the posts that are to stay, which keep their bytes and their order. | That the runs before and after a crash add up to exactly once. Simulations try kills, power cuts, disk failures and overlapping runs, and generated histories mix crashes with replies and torn mail. |
+| **Reading order.** A reply comes after each waiting post whose ID it names, in the same issue or one with a higher number, and isn't published while that post stays. The one exception is posts that answer each other in a circle, which share an issue. | Reading the IDs from a header, and the order of posts that don't answer each other. |
+| **Conversations.** Posts are in one conversation exactly when shared IDs join them. Its posts are next to each other, and one that fits in an issue isn't split. | That conversations go in the order that they began. |
+| **Size and age.** No issue is empty, and only a single post or a circle makes one that's over `--max-size`. An issue is made only when it's due, and ends only where what's next doesn't fit. The posts that stay wouldn't fill an issue, and none is overdue or dated over 26 hours ahead. | Reading a post's time of arrival, and the options. |
+| **An issue's text.** After the contents list come its posts and no others, each once, in order, and unchanged but for the mailbox's `From ` line, closing line and `>` quoting. | The issue's header and contents list, and that a mail program reads it all back. |
+| **Publishing.** Files are saved durably before they're committed. Only a committed file is given its name, and never over another file. One is discarded only if it's uncommitted, or is a second name for the published file. A new file's number is above every one in the state that the run loaded. | That every committed file is found and given the right name, that the saved state reads back, and that numbers go on from the files in the folder. |
+| **Removal.** Whatever the mailbox holds, a run decides to overwrite only its old contents and the run's own writes, and to drop only zeros. If those are intact, it goes on, and keeps what has been appended. The mailbox is overwritten or cut only as decided, and only after publishing has succeeded. A step is recorded as done only once it's synced. A removal is given up only with `--abandon`, and only if the mailbox isn't as a crash could have left it. | What a crash or a power cut can leave on the disk, and what `--abandon` rescues. |
+| **Locks.** A run gets the mailbox only after it has taken the flock and fcntl locks, and the dot lock if it uses one. | That it holds them to the end, that they keep mailers out, and which dot locks are stale. test/mailers.py races the built program against mailers of each kind, and kills it at random. |
+
+A run that failed would keep most of these rules too, so it's the tests that show that runs succeed.
 
 The mailbox is held in memory, a few times over. test/large.py drains 100,000 posts (50 MB) in about a second and 200 MB.
