@@ -65,7 +65,7 @@ Mailers have to take at least one of the three locks that the program takes: fcn
 Don't edit the mailbox in between. If the next run finds that someone has, it leaves the mailbox alone and fails. To go on, delete from the mailbox the posts that are already in issues, and run once with `--abandon`. That saves the posts that were to stay as `rescued-NNNN.mbox`. Append any that the mailbox has lost.
 
 ## What's proved, and what's tested
-The proofs cover every input, for runs that come to an end without a panic. Nothing below rests on a check at run time.
+The proofs cover every input. They don't show that a run ends, or that it never panics.
 
 | Proved | Where the proof stops, and tests take over |
 |-|-|

@@ -146,10 +146,11 @@ pub fn Archive.commit(edit self, take pending: Pending?) {
 pub fn Archive.publish(self, on_published: fn(Item)) {
   // A file appears only if it's committed, whole and in place of no other.
   claim never uses files except [files.read, io.remove, io.rename_new]
-  claim before io.rename_new(from, _, is_durable) {
+  claim before io.rename_new(from, to, is_durable) {
     is_durable
       and last Archive.staged_path(_, item) returned path
       and path == from
+      and to == @published_path(item)
       and @is_committed(item)
   }
 
@@ -157,14 +158,15 @@ pub fn Archive.publish(self, on_published: fn(Item)) {
   claim before io.remove(removed, _) {
     last Archive.staged_path(_, item) returned path
       and path == removed
-      and (not @is_committed(item) or last io.is_same_file(removed, _) returned true)
+      and (not @is_committed(item)
+        or last io.is_same_file(removed, @published_path(item)) returned true)
   }
 
   staged =
     io.list_names(@folder).filter_map(name => Item.parse(try name.strip_prefix(staged_prefix)))
   for item in staged.sorted_by(item => item.number) {
     from = @staged_path(item)
-    to: Path = "{@folder}/{item.name()}"
+    to = @published_path(item)
 
     // On NFS, a crash during the rename can leave both names.
     if item.number > @state.committed.of(item.kind) or io.is_same_file(from, to) {
@@ -177,6 +179,8 @@ pub fn Archive.publish(self, on_published: fn(Item)) {
 }
 
 fn Archive.staged_path(self, item: Item) -> Path { "{@folder}/{staged_prefix}{item.name()}" }
+
+fn Archive.published_path(self, item: Item) -> Path { "{@folder}/{item.name()}" }
 
 fn state_path(folder: Path) -> Path { "{folder}/.state" }
 
