@@ -1,4 +1,5 @@
 // These tests run the real main on a simulated machine.
+import file_details
 import io
 import sim
 import tasks
@@ -85,6 +86,17 @@ test "a mailbox that stays locked is left for later" with scenarios {
     expect issues().is_empty()
     expect run_command("mbox out --max-age 0s --no-dot-lock").exit_code == 0
     expect issues() == [["a"]]
+  })
+}
+
+test "a delivery in progress is left alone when the mailbox is named by a link" with scenarios {
+  half = copy mail("a")[..150]
+  with_mailbox(half, () => {
+    write_file("mbox.lock", "4711\n")
+    main_host().run_function(() => file_details.make_symlink("mbox", "link"))
+    expect run_command("link out")
+      == CommandResult { exit_code: 75, stderr: "digest: \"link\": it's busy\n" }
+    expect read_file("mbox") == half
   })
 }
 
