@@ -1,3 +1,4 @@
+import file_details
 import system { FakeDisk }
 
 fn disk_with_mailbox() -> FakeDisk {
@@ -45,6 +46,35 @@ test "either of a mailer's kernel locks keeps the program out" {
 
   expect lock_briefly(2s) fails io.Error { reason: :busy, .. }
   expect Fs.files.keys() == ["mbox"]
+}
+
+// Makes other names for the mailbox, and returns the one that's numbered `choice`.
+fn linked_name(choice: Int) -> Path {
+  io.make_folders("home")
+  file_details.make_symlink("mbox", "beside")
+  file_details.make_symlink("../mbox", "home/link")
+  file_details.make_symlink("link", "home/chain")
+  file_details.make_symlink("..", "home/spool")
+  names: List<Path> = ["mbox", "beside", "home/link", "home/chain", "home/spool/mbox"]
+  names[choice]
+}
+
+test "by any name, the program and a mailer that uses that name or the file's own take turns" {
+  path = linked_name(each(0..5))
+  linked = Location { path, lock_path: "{path}.lock" }
+  mailer_lock: Path = if each(true, false) { "{path}.lock" } else { "mbox.lock" }
+  files = Fs.files.keys()
+
+  with_locks(linked, 0s, _ => {
+    expect io.save_new(mailer_lock, "4711\n") fails io.Error { reason: :exists, .. }
+  })
+
+  io.save_new(mailer_lock, "4711\n")
+  expect with_locks(linked, 1s, _ => {}) fails io.Error { reason: :busy, .. }
+  expect io.read(mailer_lock) == "4711\n".bytes
+
+  io.remove(mailer_lock)
+  expect Fs.files.keys() == files
 }
 
 test "a mailer's dot lock is respected until it's stale" {
