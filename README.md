@@ -60,7 +60,7 @@ An issue is due when the waiting mail would fill one, or when a post has waited 
 A complete delivery has a `From ` line, a header, a blank line, a body and a closing blank line. Its body is as long as any Content-Length says, and a multipart has its closing boundary. Anything else is moved, byte for byte, to `incomplete-NNNN.mbox`. The next message is still found if it begins in the middle of the broken line.
 
 ## Crashes
-Mailers have to take at least one of the three locks that the program takes: fcntl, flock or MAILBOX.lock. The mailbox is rewritten in place, so it keeps its owner and mode, and a mailer may already have it open. After a kill or a power cut it may be half rewritten. Mail can still be appended, and the next run finishes the job and keeps that mail. Mailers that use MAILBOX.lock may have to wait for that run.
+Mailers have to take at least one of the three locks that the program takes: fcntl, flock or MAILBOX.lock. If MAILBOX is a symbolic link, there's a .lock beside the link and another beside the file. The mailbox is rewritten in place, so it keeps its owner and mode, and a mailer may already have it open. After a kill or a power cut it may be half rewritten. Mail can still be appended, and the next run finishes the job and keeps that mail. Mailers that use MAILBOX.lock may have to wait for that run.
 
 Don't edit the mailbox in between. If the next run finds that someone has, it leaves the mailbox alone and fails. To go on, delete from the mailbox the posts that are already in issues, and run once with `--abandon`. That saves the posts that were to stay as `rescued-NNNN.mbox`. Append any that the mailbox has lost.
 
@@ -77,7 +77,7 @@ The proofs cover every input. They don't show that a run ends, or that it never 
 | **An issue's text.** After the contents list come its posts and no others, each once, in order, and unchanged but for the mailbox's `From ` line, closing line and `>` quoting. | The issue's header and contents list, and that a mail program reads it all back. |
 | **Publishing.** Files are saved durably before they're committed. Only a committed file is given its name, and never over another file. One is discarded only if it's uncommitted, or is a second name for the published file. A new file's number is above every one in the state that the run loaded. | That every committed file is found and given the right name, that the saved state reads back, and that numbers go on from the files in the folder. |
 | **Removal.** Whatever the mailbox holds, a run decides to overwrite only its old contents and the run's own writes, and to drop only zeros. If those are intact, it goes on, and keeps what has been appended. The mailbox is overwritten or cut only as decided, and only after publishing has succeeded. A step is recorded as done only once it's synced. A removal is given up only with `--abandon`, and only if the mailbox isn't as a crash could have left it. | What a crash or a power cut can leave on the disk, and what `--abandon` rescues. |
-| **Locks.** A run gets the mailbox only after it has taken the flock and fcntl locks, and the dot lock if it uses one. | That it holds them to the end, that they keep mailers out, and which dot locks are stale. test/mailers.py races the built program against mailers of each kind, and kills it at random. |
+| **Locks.** A run gets the mailbox only after it has taken the flock and fcntl locks, and its dot locks if it uses them. | What the dot locks are named and which are stale, that it holds the locks to the end, and that they keep mailers out. test/mailers.py races the built program against mailers of each kind, and kills it at random. |
 
 A run that failed would keep most of these rules too, so it's the tests that show that runs succeed.
 

@@ -1,5 +1,6 @@
 // The shared mailbox file, and the locks that keep mailers out of it. Mailers differ in which lock
 // they use, so this takes all three: flock, fcntl and the file MAILBOX.lock.
+import file_details
 import io
 import system { Disk }
 import tasks
@@ -13,11 +14,10 @@ const stale_lock_age = 20m
 // This follows the process ID in this program's dot locks.
 const signature = " digest\n"
 
-// `lock_path` is none if no dot lock is taken.
-pub data Location { path: Path, lock_path: Path? }
+pub data Location { path: Path, uses_dot_locks: Bool = true }
 
 // A mailbox that's locked.
-pub type Mailbox { file: io.File }
+pub type Mailbox { file: io.File, dot_locks: List<Path> }
 
 // Runs `work` with the mailbox locked. Fails with `busy` if locking it takes longer than `wait`.
 // A cancel only ends the wait, so that the mailbox isn't left locked or half rewritten.
@@ -37,11 +37,11 @@ pub fn with_locks<E>(location: Location, wait: Duration, work: fn(Mailbox) fails
   loop {
     if try_lock(location) is some(mailbox) {
       tasks.uncanceled(forever, () => work(mailbox)) catch e {
-        release_dot_lock(location) catch _ {}  // The first failure is the one to report.
+        release_dot_locks(mailbox.dot_locks) catch _ {}  // The first failure is the one to report.
         fail e
       }
 
-      return release_dot_lock(location)
+      return release_dot_locks(mailbox.dot_locks)
     }
 
     if Clock.monotonic() >= deadline or tasks.sleep(retry_interval) is not :woke {
@@ -94,7 +94,11 @@ fn try_lock(location: Location) -> Mailbox? {
   claim if succeeds and result is not none {
     FileControl.flock(_, :exclusive) returned :done
       and Disk.lock(_, 0, 1 << 61, :exclusive) returned :done
-      and (location.lock_path is none or try_dot_lock returned true)
+      and if location.uses_dot_locks {
+        any dot_lock_paths(named) returned paths {
+          named == location.path and try_dot_locks(paths) returned true
+        }
+      }
   }
 
   file = io.open_to_write(location.path, create: false)
@@ -110,15 +114,47 @@ fn try_lock(location: Location) -> Mailbox? {
     fail file.error(reason)
   }
 
-  if location.lock_path is some(lock_path) and not try_dot_lock(lock_path) { return none }
+  dot_locks = if location.uses_dot_locks { dot_lock_paths(location.path) } else { [] }
+  if not try_dot_locks(dot_locks) { return none }
 
   // Whoever had the locks last may have put a new file in the mailbox's place.
   if io.stat(location.path) is some(named) and named.is_same_file(file.stat()) {
-    return Mailbox { file }
+    return Mailbox { file, dot_locks }
   }
 
-  release_dot_lock(location)
+  release_dot_locks(dot_locks)
   none
+}
+
+// A dot lock goes by a name, and mailers may know a linked mailbox by the link's or by its own.
+fn dot_lock_paths(path: Path) -> List<Path> {
+  target = file_details.resolve_link(path)
+  if target.display() == path.display() {
+    ["{path}.lock"]
+  } else {
+    ["{path}.lock", "{target}.lock"]
+  }
+}
+
+// Takes all of these or none.
+fn try_dot_locks(paths: [Path]) -> Bool {
+  claim if succeeds and result {
+    every path in paths { try_dot_lock(path) returned true }
+  }
+
+  for at, path in paths {
+    is_taken = try_dot_lock(path) catch e {
+      release_dot_locks(paths[..at]) catch _ {}
+      fail e
+    }
+
+    if not is_taken {
+      release_dot_locks(paths[..at])
+      return false
+    }
+  }
+
+  true
 }
 
 fn try_dot_lock(path: Path) -> Bool {
@@ -142,8 +178,8 @@ fn is_stale(path: Path) -> Bool {
     or (dot_lock_contents(path) is some(contents) and contents.ends_with(signature))
 }
 
-fn release_dot_lock(location: Location) {
-  if location.lock_path is some(path) { remove_own_dot_lock(path) }
+fn release_dot_locks(paths: [Path]) {
+  for path in paths { remove_own_dot_lock(path) }
 }
 
 // A mailer may have taken the lock for stale, and put its own there.

@@ -9,7 +9,7 @@ fn disk_with_mailbox() -> FakeDisk {
 
 with Fs, Disk, FileInfo, FileControl = disk_with_mailbox(), Process = unix.FakeProcess {}
 
-fn location() -> Location { Location { path: "mbox", lock_path: "mbox.lock" } }
+fn location() -> Location { Location { path: "mbox" } }
 
 fn lock_briefly(wait: Duration) {
   with_locks(location(), wait, _ => {})
@@ -61,7 +61,7 @@ fn linked_name(choice: Int) -> Path {
 
 test "by any name, the program and a mailer that uses that name or the file's own take turns" {
   path = linked_name(each(0..5))
-  linked = Location { path, lock_path: "{path}.lock" }
+  linked = Location { path }
   mailer_lock: Path = if each(true, false) { "{path}.lock" } else { "mbox.lock" }
   files = Fs.files.keys()
 

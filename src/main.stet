@@ -51,11 +51,7 @@ fn run(options: Options) -> u8 {
   policy = plan.Policy { max_size, max_age: options.max_age }
   rules = digest.Rules { title: options.title, policy, local_zone, may_abandon: options.abandon }
   path = options.mailbox.path()
-  lock_path: Path = "{path}.lock"
-  location = mailbox.Location {
-    path,
-    lock_path: if options.no_dot_lock { none } else { lock_path },
-  }
+  location = mailbox.Location { path, uses_dot_locks: not options.no_dot_lock }
 
   // Nothing is printed while the mailbox is locked, since a slow reader would hold up the mail.
   var report = digest.Report {}
