@@ -17,6 +17,15 @@ test "lines may end in CR LF" {
   expect pieces(windows + windows) == [(windows, none), (windows, none)]
 }
 
+test "a message isn't taken for part of the one before because of its From line" {
+  line = each(
+    `From "bob \"m42\" lee"@example.org Wed Jan  6 04:10:00 2027`,
+    "From bob Wed Jan  6 04:10:00 2027 remote from example.org",
+  )
+  odd = "{line}\nSubject: M42\n\nFour stars.\n\n"
+  expect pieces(first + odd) == [(first, none), (odd, none)]
+}
+
 test "text that only looks like a separator stays in its message" {
   body = each("From the dark site\nSeeing: 3/5\n", ">{from_line}Subject: old\n", "From Ann\n")
   whole = "{from_line}Subject: Notes\n\n{body}\n"
