@@ -47,3 +47,47 @@ test "the start of a separator is told from other text" {
   expect could_begin(each("F", "From", "Fr\n", "From ann@exa", "FrFroFrom a", "\0\0"))
   expect not could_begin(each("", "Friday", "From: ann", "Saturn"))
 }
+
+// The pieces of an address's local part (RFC 5321), which its sender chooses.
+table SenderPiece | text: Str {
+  word            | "ann"
+  dot             | "."
+  escaped_space   | `\ `
+  quoted_space    | `"ann lee"`
+  quoted_quote    | `"8\" scope"`
+  quoted_escape   | `"a \\"`
+  quoted_weekday  | `" Tue "`
+}
+
+table Gap | text: Str {
+  space   | " "
+  spaces  | "  "
+  tab     | "\t"
+}
+
+table Stamp  | text: Str {
+  plain      | "Tue Jan  5 21:30:00 2027"
+  no_seconds | "Tue Jan 05 21:30 2027"
+  zone_first | "Tue Jan  5 23:30:00 MET DST 2027"
+  zone_last  | "Tue Jan  5 16:30:00 2027 -0500"
+}
+
+table Ending | text: Str {
+  plain      | ""
+  windows    | "\r"
+  relayed    | " remote from example.org"
+}
+
+test "a From line is found and dated, whoever sent the message" (
+  sender: List<SenderPiece>,
+  gap: Gap,
+  stamp: Stamp,
+  ending: Ending,
+) {
+  address = "{sender.map(piece => piece.text).join("")}@example.org"
+  line = "From {address}{gap.text}{stamp.text}{ending.text}"
+  expect find(line, header) == 0
+  expect find("the seeing was{line}", header) == 14
+  expect find(">{line}", header) is none
+  expect "{try arrival(line, zone.Zone.new_utc())}" == "2027-01-05T21:30:00.000Z"
+}
