@@ -4,6 +4,7 @@ import zone
 
 const marker = "From "
 const weekdays: List<Text> = ["Mon", "Tue", "Wed", "Thu", "Fri", "Sat", "Sun"]
+const blanks = ascii_set(" \t")
 const name_bytes = ascii_set_where(c => c.is_letter() or c.is_digit() or c is '-' | '_' | '.')
 
 // Postfix keeps a message's earlier separator in this header field, where it separates nothing.
@@ -63,15 +64,37 @@ pub fn starts_with_field(bytes: [u8]) -> Bool {
   bytes.first() is some(first) and first.is_letter() and bytes.get(bytes.skip(0, name_bytes)) == ':'
 }
 
-// Returns what follows the sender, if `line` has the shape of a separator with a date.
-fn date_text(line: [u8]) -> [u8]? {
-  var rest = try line.strip_prefix(marker)
-  if rest.first() == '"' { rest = try rest[1..].cut('"').1 }  // A quoted name may have spaces.
-  date = (try rest.cut(' ').1).trim_start()
+// Returns the date, if `line` has the shape of a separator with one.
+fn date_text(line: [u8]) -> List<u8>? {
+  rest = try line.strip_prefix(marker)
 
-  // A weekday, a month, a day and a time are followed by a year, and perhaps by a zone.
+  // Most senders are one word, even if it has a stray quote.
+  date_in(rest[try rest.find_in(blanks)..]) else date_in(try after_address(rest))
+}
+
+// Returns what follows an address, which may have spaces in quotes or after a backslash.
+fn after_address(text: [u8]) -> [u8]? {
+  var is_quoted = false, is_escaped = false
+  for at, byte in text {
+    if is_escaped {
+      is_escaped = false
+    } else if byte == '\\' {
+      is_escaped = true
+    } else if byte == '"' {
+      is_quoted = not is_quoted
+    } else if blanks.has(byte) and not is_quoted {
+      return text[at..]
+    }
+  }
+
+  none
+}
+
+// A weekday, a month, a day and a time are followed by a year, and perhaps by a zone.
+fn date_in(text: [u8]) -> List<u8>? {
   var words = List<[u8]>()
-  for word in date.words() {
+  for word in text.words() {
+    if word == "remote".bytes { break }  // UUCP adds "remote from HOST".
     if words.size == 7 { return none }
     words.push(word)
   }
@@ -82,7 +105,7 @@ fn date_text(line: [u8]) -> [u8]? {
     and time.has(':')
     and words[4..].any(word => word.size == 4 and word.parse_digits(10) is not none)
 
-  if is_date { date.trim_end() } else { none }
+  if is_date { words.join(" ") } else { none }
 }
 
 // Returns whether a separator that has `prefix` before it on its line is a message's own text.

@@ -25,8 +25,9 @@ def drain(name, posts):
 
 
 COUNT = 100_000
+PIECES = ['From "', 'From ""', 'From \\"', "From ", "From \\", "From  x"]
 drain("backward-chain", [post(number, number + 1) for number in range(COUNT)])
 drain("one-circle", [post(number, (number + 1) % COUNT) for number in range(COUNT)])
 drain("one-id", [post(0, 0)] * COUNT)
 drain("attachment", [post(0, 1, ("F" * 76 + "\n") * 600_000)])
-drain("long-lines", [post(0, 1, f"x{piece * 500_000}\n") for piece in ['From "', "From ", "From  x"]])
+drain("long-lines", [post(0, 1, f"x{piece * 500_000}\n") for piece in PIECES])
