@@ -30,3 +30,16 @@ test "an empty ID links nothing" {
   found = read(0, bytes, zone.Zone.new_utc())
   expect found.id is none and found.answered_ids.is_empty()
 }
+
+test "a reply's ID is found however its mail program wrote it" {
+  field = each(
+    "=?utf-8?q?=3C1=40cl?=\n =?utf-8?q?ub=3E?=",  // Python writes a long ID like this.
+    "<0@club> 1@club",
+    "1@club, 0@club",
+    "1@club(Ann)",
+    "1@club (Ann <ann@club>)",
+    "your message :-( <1@club>",
+  )
+  found = read(0, delivery("In-Reply-To: {field}"), zone.Zone.new_utc())
+  expect found.answered_ids.has("1@club")
+}
