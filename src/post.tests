@@ -1,3 +1,5 @@
+import codec
+
 fn delivery(header: Str) -> Text {
   "From a Tue Jan  5 21:30:00 2027\n{header}\n\nClear skies.\n\n"
 }
@@ -42,4 +44,61 @@ test "a reply's ID is found however its mail program wrote it" {
   )
   found = read(0, delivery("In-Reply-To: {field}"), zone.Zone.new_utc())
   expect found.answered_ids.has("1@club")
+}
+
+table Spelling | before: Str | after: Str {
+  bracketed    | "<"         | ">"
+  bare         | ""          | ""
+  unclosed     | "<"         | ""
+}
+
+// What may come between two IDs. None of it is an ID, though some looks like one.
+table Filler | text: Str {
+  space      | " "
+  fold       | "\n\t"
+  comma      | ","
+  semicolon  | "; "
+  comment    | "(Ann)"
+  address    | " (ann@club's message, from Ann (CET) <ann@club>) "
+  unclosed   | " ("
+}
+
+data Mention { number: u8, spelling: Spelling, filler: Filler }
+
+// Returns `value` as encoded words (RFC 2047), which break it at any byte.
+fn encoded(value: Str) -> Text {
+  value.bytes.chunks(7).map(chunk => "=?utf-8?b?{codec.base64(chunk)}?=").join("\n ")
+}
+
+test "a field gives just the IDs that were written in it" (
+  mentions: List<Mention>,
+  is_encoded: Bool,
+) {
+  ids = mentions.map(mention => "{mention.number}@club")
+  var value = ""
+  for at, mention in mentions {
+    value.add("{mention.spelling.before}{ids[at]}{mention.spelling.after}{mention.filler.text}")
+  }
+
+  if is_encoded { value = encoded(value) }
+  bytes = delivery("Message-ID: {value}\n{each("References", "In-Reply-To")}: {value}")
+  found = read(0, bytes, zone.Zone.new_utc())
+  expect found.answered_ids == ids and found.id == ids.first()
+}
+
+test "an address among words doesn't join posts that answer different ones" {
+  field = each(
+    "<1@club>; from ann@club on Tue, Jan 05, 2027",
+    "ann@club's message of \"Tue, 5 Jan\" <1@club>",
+    `"<1@club>"`,
+    `":(" <1@club> ":)"`,
+    `your 8" report <1@club> of "Tuesday"`,
+    "<1@\n club>",
+  )
+  expect read(0, delivery("In-Reply-To: {field}"), zone.Zone.new_utc()).answered_ids == ["1@club"]
+}
+
+test "a word with no @ is an ID only if it's alone" {
+  found = read(0, delivery("Message-ID: 4711\nIn-Reply-To: your message"), zone.Zone.new_utc())
+  expect found.id == "4711" and found.answered_ids.is_empty()
 }
