@@ -19,7 +19,7 @@
 
 ## Other rules
 - A post answers every ID in its In-Reply-To and References. Subjects don't link posts.
-- An ID needs no angle brackets, unless its field has others that do have them. Text after a `(` is a comment, even if it's never closed.
+- An ID may be encoded (RFC 2047), and isn't read from a comment in `( )`. It needs no angle brackets if it has an `@` or is alone in its field, except where the field has both ordinary words and a bracketed ID.
 - A reply doesn't wait for a message that hasn't arrived, or that was set aside.
 - Two deliveries of one message are two posts, and a reply follows both.
 - A post's age comes from its `From ` line, in local time unless that names a zone. With no valid time, or one over 26 hours ahead, it's due at once.

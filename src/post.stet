@@ -2,6 +2,7 @@
 import zone
 import extra/mime
 import ./deliveries
+import ./message_ids
 import ./separator
 
 pub data Post {
@@ -30,12 +31,8 @@ pub fn read(position: Size, bytes: [u8], local: zone.Zone) -> Post {
   }
 }
 
-// Some mail programs leave out the angle brackets around an ID.
 fn ids_in(headers: mime.Headers, field: Str) -> List<Text> {
-  headers.get_all(field).flat_map(value => {
-    if value.has('<') { return mime.parse_message_ids(value) }
-    value.words().filter(word => word.has('@')).map(word => word.utf8_lossy())
-  })
+  headers.get_all(field).flat_map(value => message_ids.parse(value))
 }
 
 fn author_of(headers: mime.Headers) -> Text {
