@@ -102,3 +102,9 @@ test "a word with no @ is an ID only if it's alone" {
   found = read(0, delivery("Message-ID: 4711\nIn-Reply-To: your message"), zone.Zone.new_utc())
   expect found.id == "4711" and found.answered_ids.is_empty()
 }
+
+test "a header is read after the From line of an earlier delivery" {
+  bytes = delivery(">From b Tue Jan  5 21:29:00 2027\nSubject: Saturn\nMessage-ID: <1@club>")
+  found = read(0, bytes, zone.Zone.new_utc())
+  expect found.id == "1@club" and found.subject == "Saturn"
+}
