@@ -73,6 +73,24 @@ test "an empty body still needs the closing line" {
   expect flaw_of("{from_line}Subject: Clear!\n\n\n") is none
 }
 
+test "earlier From lines above a header change nothing about where a delivery ends" {
+  earlier = ">{from_line}".repeat(each(0..3))
+  (header, body) = each(
+    ("Subject: x", "one\n"),
+    ("Content-Length: 9", "one\n\ntwo\n"),
+    ("Content-Type: multipart/mixed; boundary=b", "--b\n\none\n\n--b--\n"),
+  )
+  whole = "{from_line}{earlier}{header}\n\n{body}\n"
+  torn = whole[..each(1..whole.size)]
+
+  // NOTES.md has the cut that makes the next From line look quoted.
+  next = if torn.ends_with("\n>") { "" } else { whole }
+  found = pieces("{second}{torn}{next}")
+  expect found.filter(piece => piece.1 is not none).map(piece => piece.0) == [torn]
+  expect found.map(piece => piece.0)
+    == [second, torn, next].filter(text => not text.is_empty()).map(text => copy text)
+}
+
 table Scrap  | text: Str {
   dated      | "From a Tue Jan  5 21:30:00 2027"
   undated    | "From a"
