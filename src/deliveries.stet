@@ -80,8 +80,9 @@ fn flaw_of(delivery: [u8]) -> Flaw? {
   if not has_blank_line(content) { return :no_body }
 
   // What's left are the deliveries that happened to be cut off just after a blank line.
-  headers = mime.Headers.parse(content)
-  body = content[headers.raw.size..]
+  mail = separator.skip_earlier(content)
+  headers = mime.Headers.parse(mail)
+  body = mail[headers.raw.size..]
   if headers.get("content-length") is some(value)
       and value.trim().parse_digits(10) is some(length)
       and body.size < length {

@@ -19,7 +19,7 @@ pub data Post {
 pub fn read(position: Size, bytes: [u8], local: zone.Zone) -> Post {
   from bytes
 
-  headers = mime.Headers.parse(deliveries.message(bytes))
+  headers = mime.Headers.parse(separator.skip_earlier(deliveries.message(bytes)))
   Post {
     position,
     bytes,

@@ -3,6 +3,7 @@
 import zone
 
 const marker = "From "
+const quoted_marker = ">From "
 const weekdays: List<Text> = ["Mon", "Tue", "Wed", "Thu", "Fri", "Sat", "Sun"]
 const blanks = ascii_set(" \t")
 const name_bytes = ascii_set_where(c => c.is_letter() or c.is_digit() or c is '-' | '_' | '.')
@@ -24,12 +25,12 @@ pub fn find(line: [u8], following: [u8]) -> Size? {
   }
 
   if at is some(index) {
-    if index == 0 or (not is_quoting(line[..index]) and starts_with_field(following)) {
+    if index == 0 or (not is_quoting(line[..index]) and starts_with_header(following)) {
       return index
     }
   } else if line.starts_with(marker)
       and line.words().count() == 2
-      and starts_with_field(following) {
+      and starts_with_header(following) {
     return 0  // Some mailers give just the sender.
   }
 
@@ -59,8 +60,17 @@ pub fn could_begin(bytes: [u8]) -> Bool {
   rest.first() == 0
 }
 
-// Returns whether `bytes` begin with the name of a header field and its colon.
-pub fn starts_with_field(bytes: [u8]) -> Bool {
+// A message that one mailer pipes to another can keep its earlier separators, quoted, above its
+// header. Returns what follows them.
+pub fn skip_earlier(message: [u8]) -> [u8] {
+  var rest = message
+  while rest.starts_with(quoted_marker) and rest.cut('\n').1 is some(next) { rest = next }
+  rest
+}
+
+// Returns whether `bytes` begin with an earlier separator, or with a field's name and its colon.
+fn starts_with_header(bytes: [u8]) -> Bool {
+  if bytes.starts_with(quoted_marker) { return true }
   bytes.first() is some(first) and first.is_letter() and bytes.get(bytes.skip(0, name_bytes)) == ':'
 }
 
