@@ -68,6 +68,10 @@ test "a cut at a paragraph break is found if the header says how the body ends" 
   expect flaw_of("{parts}--b--\n\n") is none
 }
 
+test "a message is whole if its Content-Length counts the CR LF that it was sent with" {
+  expect flaw_of("{from_line}Content-Length: 10\n\none\ntwo\n\n") is none
+}
+
 test "an empty body still needs the closing line" {
   expect flaw_of("{from_line}Subject: Clear!\n\n") == :no_body
   expect flaw_of("{from_line}Subject: Clear!\n\n\n") is none
