@@ -72,6 +72,30 @@ test "a message is whole if its Content-Length counts the CR LF that it was sent
   expect flaw_of("{from_line}Content-Length: 10\n\none\ntwo\n\n") is none
 }
 
+table BodyLine | sent: Str      | stored: Str {
+  plain        | "Clear skies." | "Clear skies."
+  blank        | ""             | ""
+  reply        | "> Rings?"     | "> Rings?"
+  quoted       | "From here"    | ">From here"
+  requoted     | ">From here"   | ">>From here"
+}
+
+test "Content-Length passes a whole message, whoever counted it, and catches its cuts" (
+  lines: List<BodyLine>,
+) {
+  ending = each("\n", "\r\n")
+  body = lines.map(line => "{line.stored}{ending}").join("")
+  by_mailer = "{from_line}Content-Length: {body.size}\n\n{body}{ending}"
+  expect flaw_of(by_mailer) is none
+
+  sent = lines.map(line => "{line.sent}\r\n").join("")
+  by_sender = "{from_line}Content-Length: {sent.size}\n\n{body}{ending}"
+  expect flaw_of(by_sender) is none
+  if ending == "\n" {
+    for size in 1..by_sender.size { expect flaw_of(by_sender[..size]) is not none }
+  }
+}
+
 test "an empty body still needs the closing line" {
   expect flaw_of("{from_line}Subject: Clear!\n\n") == :no_body
   expect flaw_of("{from_line}Subject: Clear!\n\n\n") is none
