@@ -57,7 +57,7 @@ It exits with 0 on success, 75 if a lock stayed busy, 2 for a wrong option and 1
 An issue is due when the waiting mail would fill one, or when a post has waited for `--max-age`. Conversations go in the order that they began, until the next doesn't fit. Only a conversation that's too large for any issue is split. A post that's too large gets an issue of its own.
 
 ## Incomplete deliveries
-A complete delivery has a `From ` line, a header, a blank line, a body and a closing blank line. Its body is as long as any Content-Length says, and a multipart has its closing boundary. Anything else is moved, byte for byte, to `incomplete-NNNN.mbox`. The next message is still found if it begins in the middle of the broken line.
+A complete delivery has a `From ` line, a header, a blank line, a body and a closing blank line. Its body is as long as any Content-Length says, as it's stored or as it was sent with CR LF, and a multipart has its closing boundary. Anything else is moved, byte for byte, to `incomplete-NNNN.mbox`. The next message is still found if it begins in the middle of the broken line.
 
 ## Crashes
 Mailers have to take at least one of the three locks that the program takes: fcntl, flock or MAILBOX.lock. If MAILBOX is a symbolic link, there's a .lock beside the link and another beside the file. The mailbox is rewritten in place, so it keeps its owner and mode, and a mailer may already have it open. After a kill or a power cut it may be half rewritten. Mail can still be appended, and the next run finishes the job and keeps that mail. Mailers that use MAILBOX.lock may have to wait for that run.

@@ -85,7 +85,8 @@ fn flaw_of(delivery: [u8]) -> Flaw? {
   body = mail[headers.raw.size..]
   if headers.get("content-length") is some(value)
       and value.trim().parse_digits(10) is some(length)
-      and body.size < length {
+      and body.size < length
+      and size_as_sent(body) != length {
     return :short_body
   }
 
@@ -96,6 +97,19 @@ fn flaw_of(delivery: [u8]) -> Flaw? {
   }
 
   none
+}
+
+// A sender's Content-Length counts a CR on every line, and none of the mailbox's quoting.
+fn size_as_sent(body: [u8]) -> Int {
+  var size = 0, rest = body
+  while rest.cut('\n') is (line, some(next)) {
+    quotes = line.skip(0, ">")
+    if quotes > 0 and line[quotes..].starts_with("From ") { size -= 1 }
+    size += (line.strip_suffix("\r") else line).size + 2
+    rest = next
+  }
+
+  size
 }
 
 fn has_blank_line(bytes: [u8]) -> Bool { bytes.contains("\n\n") or bytes.contains("\n\r\n") }
