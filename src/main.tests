@@ -78,6 +78,15 @@ test "a file that isn't a mailbox is left alone" with scenarios {
   })
 }
 
+test "a file is left alone even if its first bytes could begin a delivery" with scenarios {
+  contents = each("\0\0\0\u{18}ftypmp42", "From the secretary\n\nDues are due.\n")
+  with_mailbox(contents, () => {
+    expect run_command("mbox out")
+      == CommandResult { exit_code: 1, stderr: "digest: \"mbox\" isn't a mailbox\n" }
+    expect read_file("mbox") == contents
+  })
+}
+
 test "a mailbox that stays locked is left for later" with scenarios {
   with_mailbox(mail("a"), () => {
     write_file("mbox.lock", "4711\n")
