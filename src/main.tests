@@ -41,6 +41,16 @@ fn issues() -> List<List<Text>> {
   }))
 }
 
+// Returns the contents of each file that was set aside.
+fn set_aside() -> List<Text> {
+  var found = List<Text>()
+  while read_file("out/incomplete-{(found.size + 1).zero_pad(4)}.mbox") is some(text) {
+    found.push(text)
+  }
+
+  found
+}
+
 test "full issues are published, and the rest waits until it's overdue" with scenarios {
   (b, c) = (mail("b"), mail("c"))
   with_mailbox(mail("reply", answers: "a") + b + mail("a"), () => {
@@ -84,6 +94,31 @@ test "a file is left alone even if its first bytes could begin a delivery" with 
     expect run_command("mbox out")
       == CommandResult { exit_code: 1, stderr: "digest: \"mbox\" isn't a mailbox\n" }
     expect read_file("mbox") == contents
+  })
+}
+
+// What a delivery leaves if it stops before its first field has a name.
+type Stump = zeros | cut(size: StumpSize)
+type StumpSize = Int where 1 <= it <= 45
+type Stumps = List<Stump> where 1 <= it.size <= 4
+
+test "stumps alone are set aside, but not when they're the start of some other file" (
+  stumps: Stumps,
+) with scenarios {
+  contents = stumps
+    .map(stump => match stump {
+      :zeros => "\0\0\0"
+      :cut(size) => copy mail("a")[..size]
+    })
+    .join("")
+  with_mailbox(contents, () => {
+    expect run_command("mbox out").exit_code == 0
+    expect read_file("mbox") == ""
+    expect set_aside().join("") == contents
+
+    other = "{contents[..min(contents.size, 20)]} star party\nBring a flask.\n"
+    write_file("mbox", other)
+    expect run_command("mbox out").exit_code == 1 and read_file("mbox") == other
   })
 }
 
@@ -354,11 +389,6 @@ test "after any history, each message is read once, whole, and after what it ans
         < (try in_order.find(delivered.messages[reply]))
     }
 
-    var set_aside = List<Text>()
-    while read_file("out/incomplete-{(set_aside.size + 1).zero_pad(4)}.mbox") is some(text) {
-      set_aside.push(text)
-    }
-
-    expect set_aside.join("") == delivered.torn
+    expect set_aside().join("") == delivered.torn
   })
 }
