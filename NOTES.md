@@ -27,7 +27,7 @@
 - The contents list shortens a subject or a name to 300 bytes.
 - Numbers go on from the highest that was ever used or is in the folder, so a file named issue-0041.eml makes the next issue 42. A run that would need a number above 2^63 - 1 fails, and removes nothing.
 - Blank lines at the top of the mailbox are dropped. So are zeros that a second power cut leaves exactly where a run's own filler was.
-- A missing mailbox is an error. So is a file with no sign of a delivery, which is left alone.
+- A missing mailbox is an error. So is a file with no delivery in it, which is left alone unless it has only zeros and cut-off `From ` lines.
 - Another program's MAILBOX.lock is broken once it's 20 minutes old, and one of this program's as soon as its run has died.
 - After SIGTERM, SIGINT or SIGHUP, a run that has the locks gets a minute to finish.
 - A folder with an interrupted run refuses any other mailbox, even with `--abandon`. Always use the same folder for a mailbox, since its recovery is kept there.

@@ -149,7 +149,7 @@ fn begin(
   found = deliveries.split(contents)
 
   // Naming the wrong file would otherwise empty it.
-  if found is [only] and only.flaw is :no_separator and not separator.could_begin(only.bytes) {
+  if found is [only] and only.flaw is :no_separator and not separator.are_stumps(only.bytes) {
     fail Refusal.not_a_mailbox
   }
 

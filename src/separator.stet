@@ -60,6 +60,15 @@ pub fn could_begin(bytes: [u8]) -> Bool {
   rest.first() == 0
 }
 
+// Returns whether all of `bytes` could be such stumps, and not just their start.
+pub fn are_stumps(bytes: [u8]) -> Bool {
+  text = bytes.filter(byte => byte != 0)
+  whole_lines = text[..text.find_last('\n') else 0]
+  (text.trim().is_empty() or could_begin(text.trim())) and whole_lines.split('\n').all(line => {
+    line.trim().is_empty() or could_begin(line) or line.contains(marker)
+  })
+}
+
 // A message that one mailer pipes to another can keep its earlier separators, quoted, above its
 // header. Returns what follows them.
 pub fn skip_earlier(message: [u8]) -> [u8] {
