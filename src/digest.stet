@@ -127,7 +127,8 @@ fn begin(
     last Mailbox.read returned contents
       and last deliveries.split returned found
       and last plan.make returned planned
-      and are_files_for(committing.staged, incomplete_in(found), planned.issues)
+      and last Clock.now returned now
+      and are_files_for(committing.staged, incomplete_in(found), planned.issues, rules.title, now)
       and pending is some(saved)
       and saved.mailbox == name
       and saved.removal.old_size == contents.size
@@ -207,12 +208,13 @@ fn stage_issues(
 ) {
   spec earlier = old archive.staged
   claim if succeeds {
-    earlier.is_prefix_of(archive.staged) and are_issues(archive.staged[earlier.size..], issues)
+    earlier.is_prefix_of(archive.staged)
+      and are_issues(archive.staged[earlier.size..], issues, title, now)
   }
 
   for at, batch in issues {
     invariant earlier.is_prefix_of(archive.staged)
-      and are_issues(archive.staged[earlier.size..], issues[..at])
+      and are_issues(archive.staged[earlier.size..], issues[..at], title, now)
     invariant at == 0
       or archive.staged[earlier.size].item.number + at - 1 == archive.last_number(:issue)
 
@@ -299,10 +301,16 @@ spec fn incomplete_in(found: [Delivery]) -> [Delivery] {
   found.filter(delivery => delivery.flaw is not none)
 }
 
-spec fn are_files_for(files: [Staged], incomplete: [Delivery], issues: [[Entry]]) -> Bool {
+spec fn are_files_for(
+  files: [Staged],
+  incomplete: [Delivery],
+  issues: [[Entry]],
+  title: Str,
+  date: Moment,
+) -> Bool {
   incomplete.size <= files.size
     and are_set_aside(files[..incomplete.size], incomplete)
-    and are_issues(files[incomplete.size..], issues)
+    and are_issues(files[incomplete.size..], issues, title, date)
 }
 
 // There's a file for each delivery, with exactly its bytes.
@@ -312,12 +320,13 @@ spec fn are_set_aside(files: [Staged], incomplete: [Delivery]) -> Bool {
   }
 }
 
-// There's a file for each issue, with its posts, and they're numbered in order with no gap.
-spec fn are_issues(files: [Staged], issues: [[Entry]]) -> Bool {
+// There's a file for each issue, with its posts and no others, and they're numbered in order with
+// no gap.
+spec fn are_issues(files: [Staged], issues: [[Entry]], title: Str, date: Moment) -> Bool {
   files.size == issues.size and every at, file in files {
     file.item.kind == :issue
       and file.item.number == files[0].item.number + at
-      and issue.has_posts(file.contents, issues[at])
+      and issue.is_issue(file.contents, title, file.item.number, date, issues[at])
   }
 }
 

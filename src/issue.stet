@@ -13,10 +13,7 @@ const max_encoded_word_bytes = 39
 
 pub fn render(title: Str, number: Int, date: Moment, entries: [Entry]) -> List<u8> {
   // After the contents list come the posts and nothing else: each once, in full and in order.
-  claim result
-    == front(title, number, date, entries, boundary_tag(entries)).bytes
-      + digest_of(entries, boundary_tag(entries))
-  claim has_posts(result, entries)
+  claim is_issue(result, title, number, date, entries)
 
   tag = boundary_tag(entries)
   var out = front(title, number, date, entries, tag).into_bytes()
@@ -117,10 +114,11 @@ fn add_unquoted(edit out: List<u8>, message: [u8]) {
   }
 }
 
-// The file ends with a digest of just these posts.
-pub spec fn has_posts(file: [u8], entries: [Entry]) -> Bool {
+// The file is this issue's front, and then a digest of just these posts.
+pub spec fn is_issue(file: [u8], title: Str, number: Int, date: Moment, entries: [Entry]) -> Bool {
   opaque
-  any tag: Text { file.ends_with(digest_of(entries, tag)) }
+  tag = boundary_tag(entries)
+  file == front(title, number, date, entries, tag).bytes + digest_of(entries, tag)
 }
 
 // A MIME digest of these posts, and the end of the issue.
