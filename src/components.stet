@@ -113,7 +113,7 @@ fn Search.step(edit self) {
 fn Search.visit_next(edit self) {
   proved require every group in @groups { group.first_visit < @to_visit.size }
 
-  node = @to_visit.pop() else return
+  node = @to_visit.pop() else panic("an unfinished search has a node to visit")
   match @marks[node] {
     :unseen => {
       proof reaches_neighbors(@edges, node)
