@@ -1,10 +1,17 @@
 # Notes
 
 ## Open questions
-- **How is a half-delivered message recognized?** A mailbox file doesn't record it, so the program goes by what a delivery leaves when it finishes (README.md, "Incomplete deliveries"). Three rare cases can't be told from their opposites:
+- **How is a half-delivered message recognized?** A mailbox file doesn't record it, so the program goes by what a delivery leaves when it finishes (README.md, "Incomplete deliveries"). These rare cases break rule 1 or 3, and look just like their opposites. Only a mailer that records each message's length could settle them.
   - Plain text that's cut at a paragraph break, or just after one where it reads like the start of `From `, looks whole, and is published up to the break.
-  - A delivery that's cut just after the `>` at the start of a line makes the next `From ` line look quoted. The two are published as one post.
-  - A whole message with a line that ends in a dated `From ` line, and a header field on the next line, looks like two deliveries. Its first part is set aside.
+  - A delivery that's cut just after the `>` at the start of a line makes the next `From ` line look quoted. The two are published as one post, or set aside as one if a Content-Length or a boundary shows the cut. So it is with any cut in mid-line, if the next `From ` line has no date.
+  - A whole message with a line that ends in a dated `From ` line, and a header field on the next line, looks like two deliveries. Its first part is set aside, and the rest is published. Pasting a message's source with a space before its `From ` does this.
+  - A delivery that a power cut left with zeros in it, but with its end, is published. If the zeros cover its `From ` line, it's the tail of the post before.
+- **Which mailer writes the mailbox?** The program takes it to quote as mboxrd does, and to write `From SENDER DATE` with a date such as `Tue Jan  5 21:30:00 2027`, or with none.
+  - If it leaves `>From ` as it is (mboxo), such a line loses a `>` in the issue.
+  - If it quotes nothing and relies on Content-Length (mboxcl2), a message with a dated `From ` line in its body is split there.
+  - A `From ` line of another form, such as one with `ann at club` or `Tue, 5 Jan 2027`, is taken for text, so its message is published as the tail of the post before.
+- **Should a multipart that isn't properly closed be published?** It's set aside even if its sender wrote it so, or if its boundary has a non-ASCII byte, an encoded word or a trailing space and so isn't found.
+- **Should a folder be able to give up on a mailbox that has moved?** If it's moved between a crash and the recovery, every run fails until it's back under its old name.
 - **Is a header with nothing after its blank line a whole message?** It's taken to be cut off, and is set aside. A message with an empty body needs the mailbox's own closing blank line as well.
 - **What if posts answer each other in a circle?** One of them has to come first, so they all go in the same issue, whatever its size. That's the one exception to rule 2.
 
@@ -18,9 +25,10 @@
 7. An issue appears whole or not at all, and its number is never used again.
 
 ## Other rules
-- A post answers every ID in its In-Reply-To and References. Subjects don't link posts.
+- A post answers every ID in its In-Reply-To and References, compared exactly. An address in angle brackets there counts as an ID. Subjects don't link posts.
 - An ID may be encoded (RFC 2047), and isn't read from a comment in `( )`. It needs no angle brackets if it has an `@` or is alone in its field, except where the field has both ordinary words and a bracketed ID.
 - A reply doesn't wait for a message that hasn't arrived, or that was set aside.
+- Quoted `From ` lines just above a message's header are passed over, and published with it.
 - Two deliveries of one message are two posts, and a reply follows both.
 - A post's age comes from its `From ` line, in local time unless that names a zone. With no valid time, or one over 26 hours ahead, it's due at once.
 - In an issue, a line that begins with `>From `, or with more `>`, loses one `>` (mboxrd). Posts keep all their header fields.

@@ -48,7 +48,7 @@ Observing reports, issue 1
 | `--max-size SIZE` | 64K | The mail that fills an issue, counted as the mailbox stores it |
 | `--max-age TIME` | 24h | How long a post may wait. `0s` publishes everything |
 | `--wait TIME` | 30s | How long to wait for the folder's lock, and then for the mailbox's |
-| `--no-dot-lock` | | Don't use MAILBOX.lock, as when you can't write in its folder |
+| `--no-dot-lock` | | Don't use .lock files, as when you can't write in the mailbox's folder |
 | `--abandon` | | See "Crashes" |
 
 It exits with 0 on success, 75 if a lock stayed busy, 2 for a wrong option and 1 for any other failure. Published files may be moved out of FOLDER at any time. Leave its hidden files, which keep the numbering and the recovery.
@@ -57,7 +57,7 @@ It exits with 0 on success, 75 if a lock stayed busy, 2 for a wrong option and 1
 An issue is due when the waiting mail would fill one, or when a post has waited for `--max-age`. Conversations go in the order that they began, until the next doesn't fit. Only a conversation that's too large for any issue is split. A post that's too large gets an issue of its own.
 
 ## Incomplete deliveries
-A complete delivery has a `From ` line, a header, a blank line, a body and a closing blank line. Its body is as long as any Content-Length says, as it's stored or as it was sent with CR LF, and a multipart has its closing boundary. Anything else is moved, byte for byte, to `incomplete-NNNN.mbox`. The next message is still found if it begins in the middle of the broken line.
+A complete delivery has a `From ` line, a header, a blank line, a body and a closing blank line. Its body is as long as any Content-Length says, as it's stored or as it was sent with CR LF, and a multipart has its closing boundary. Anything else is moved, byte for byte, to `incomplete-NNNN.mbox`. The next message is still found if it begins in the middle of the broken line, so long as its `From ` line has a date. NOTES.md lists the rare cuts that are misread.
 
 ## Crashes
 Mailers have to take at least one of the three locks that the program takes: fcntl, flock or MAILBOX.lock. If MAILBOX is a symbolic link, there's a .lock beside the link and another beside the file. The mailbox is rewritten in place, so it keeps its owner and mode, and a mailer may already have it open. After a kill or a power cut it may be half rewritten. Mail can still be appended, and the next run finishes the job and keeps that mail. Mailers that use MAILBOX.lock may have to wait for that run.
@@ -79,6 +79,6 @@ The proofs cover every input. They don't show that a run ends, or that it never 
 | **Removal.** Whatever the mailbox holds, a run decides to overwrite only its old contents and the run's own writes, and to drop only zeros. If those are intact, it goes on, and keeps what has been appended. The mailbox is overwritten or cut only as decided, and only after publishing has succeeded. A step is recorded as done only once it's synced. A removal is given up only with `--abandon`, and only if the mailbox isn't as a crash could have left it. | What a crash or a power cut can leave on the disk, and what `--abandon` rescues. |
 | **Locks.** A run gets the mailbox only after it has taken the flock and fcntl locks, and its dot locks if it uses them. | What the dot locks are named and which are stale, that it holds the locks to the end, and that they keep mailers out. test/mailers.py races the built program against mailers of each kind, and kills it at random. |
 
-A run that failed would keep most of these rules too, so it's the tests that show that runs succeed.
+Reading the mailbox file is only tested, so these rules are about the bytes that were read. A run that failed would keep most of these rules too, so it's the tests that show that runs succeed.
 
 The mailbox is held in memory, a few times over. test/large.py drains 100,000 posts (50 MB) in about a second and 200 MB.
