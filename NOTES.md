@@ -1,28 +1,20 @@
 # Notes
 
 ## Open questions
-- **How is a half-delivered message recognized?** A mailbox file doesn't record it, so the program goes by what a delivery leaves when it finishes (README.md, "Incomplete deliveries"). These rare cases break rule 1 or 3, and look just like their opposites. Only a mailer that records each message's length could settle them.
-  - Plain text that's cut at a paragraph break, or just after one where it reads like the start of `From `, looks whole, and is published up to the break.
-  - A delivery that's cut just after the `>` at the start of a line makes the next `From ` line look quoted. The two are published as one post, or set aside as one if a Content-Length or a boundary shows the cut. So it is with any cut in mid-line, if the next `From ` line has no date.
-  - A whole message with a line that ends in a dated `From ` line, and a header field on the next line, looks like two deliveries. Its first part is set aside, and the rest is published. Pasting a message's source with a space before its `From ` does this.
-  - A delivery that a power cut left with zeros in it, but with its end, is published. If the zeros cover its `From ` line, it's the tail of the post before.
-- **Which mailer writes the mailbox?** The program takes it to quote as mboxrd does, and to write `From SENDER DATE` with a date such as `Tue Jan  5 21:30:00 2027`, or with none.
-  - If it leaves `>From ` as it is (mboxo), such a line loses a `>` in the issue.
-  - If it quotes nothing and relies on Content-Length (mboxcl2), a message with a dated `From ` line in its body is split there.
-  - A `From ` line of another form, such as one with `ann at club` or `Tue, 5 Jan 2027`, is taken for text, so its message is published as the tail of the post before.
-- **Should a multipart that isn't properly closed be published?** It's set aside even if its sender wrote it so, or if its boundary has a non-ASCII byte, an encoded word or a trailing space and so isn't found.
-- **Should a folder be able to give up on a mailbox that has moved?** If it's moved between a crash and the recovery, every run fails until it's back under its old name.
-- **Is a header with nothing after its blank line a whole message?** It's taken to be cut off, and is set aside. A message with an empty body needs the mailbox's own closing blank line as well.
-- **What if posts answer each other in a circle?** One of them has to come first, so they all go in the same issue, whatever its size. That's the one exception to rule 2.
+- **Should another run be able to publish while a mailer is running?** A run keeps the folder's lock while it sends, so that no two send at once. Another waits for `--wait` and then exits with 75, and its mail stays in the mailbox for the next.
 
 ## Rules that must always hold
-1. Every complete message appears in exactly one issue, even across a crash or a power cut.
-2. I never read a reply before a waiting message that it answers.
+1. Every complete message appears in exactly one issue, even across a crash or a power cut. README.md, "Limits", has the exceptions to this and to rule 3.
+2. I never read a reply before a waiting message that it answers, unless they answer each other in a circle.
 3. A half-delivered message is set aside byte for byte, and doesn't take the mail around it along.
 4. Mail that arrives after a crash is never removed by the recovery.
 5. Mail that's delivered under a lock while the program runs isn't lost.
 6. A conversation that fits in one issue isn't split, and no post is left waiting once it's overdue.
 7. An issue appears whole or not at all, and its number is never used again.
+8. Every unsent issue goes to the mailer, in order, until it's taken or I skip it, across crashes, power cuts and overlapping runs. It's never sent again, except the one that was being handed over when a run or its disk failed.
+9. The mailer never takes part of an issue for the whole, even if the run is killed.
+10. Mail can be delivered to the mailbox while the mailer runs, even by that mailer, and none is lost.
+11. Only an issue that was made with sending on is ever sent, and no hidden copy of it remains once it's sent or skipped.
 
 ## Other rules
 - A post answers every ID in its In-Reply-To and References, compared exactly. An address in angle brackets there counts as an ID. Subjects don't link posts.
@@ -37,5 +29,12 @@
 - Blank lines at the top of the mailbox are dropped. So are zeros that a second power cut leaves exactly where a run's own filler was.
 - A missing mailbox is an error. So is a file with no delivery in it, which is left alone unless it has only zeros and cut-off `From ` lines.
 - Another program's MAILBOX.lock is broken once it's 20 minutes old, and one of this program's as soon as its run has died.
-- After SIGTERM, SIGINT or SIGHUP, a run that has the locks gets a minute to finish.
+- After SIGTERM, SIGINT or SIGHUP, a run that has the locks gets a minute to finish. That includes a mailer that's running, but it starts no other.
 - A folder with an interrupted run refuses any other mailbox, even with `--abandon`. Always use the same folder for a mailbox, since its recovery is kept there.
+- An issue's Message-ID is random, and ends in `@digest.invalid`, so that it doesn't depend on `--from`.
+- What's sent is the issue as it was published, even if its file has been edited since.
+- A mailer that outlasts `--send-wait` gets SIGTERM, and a second later SIGKILL, with all that it started. It hasn't taken the issue, even if it then exits with 0. What a mailer leaves running when it exits by itself is left alone.
+- The mailer has no terminal, so it can't ask for a password.
+- `--skip` may be repeated. Any other option that's repeated, even `--to`, has its last value.
+- A run that fails before it's done with the mailbox skips nothing, so the same command can be tried again.
+- A run that fails still counts the unsent issues, unless it never opened the folder or its `--skip` was refused.

@@ -51,18 +51,39 @@ Observing reports, issue 1
 | `--no-dot-lock` | | Don't use .lock files, as when you can't write in the mailbox's folder |
 | `--abandon` | | See "Crashes" |
 
-It exits with 0 on success, 75 if a lock stayed busy, 2 for a wrong option and 1 for any other failure. Published files may be moved out of FOLDER at any time. Leave its hidden files, which keep the numbering and the recovery.
+It exits with 0 on success, 75 if a lock stayed busy, 2 for a wrong option and 1 for any other failure. Published files may be moved out of FOLDER at any time. Leave its hidden files, which keep the numbering and the recovery. The folder's files follow the umask, even if the mailbox is private.
 
 ## What goes in an issue
 An issue is due when the waiting mail would fill one, or when a post has waited for `--max-age`. Conversations go in the order that they began, until the next doesn't fit. Only a conversation that's too large for any issue is split. A post that's too large gets an issue of its own.
 
 ## Incomplete deliveries
-A complete delivery has a `From ` line, a header, a blank line, a body and a closing blank line. Its body is as long as any Content-Length says, as it's stored or as it was sent with CR LF, and a multipart has its closing boundary. Anything else is moved, byte for byte, to `incomplete-NNNN.mbox`. The next message is still found if it begins in the middle of the broken line, so long as its `From ` line has a date. NOTES.md lists the rare cuts that are misread.
+A complete delivery has a `From ` line, a header, a blank line, a body and a closing blank line. Its body is as long as any Content-Length says, as it's stored or as it was sent with CR LF, and a multipart has its closing boundary. Anything else is moved, byte for byte, to `incomplete-NNNN.mbox`. The next message is still found if it begins in the middle of the broken line, so long as its `From ` line has a date. "Limits" lists the rare cuts that are misread.
 
 ## Crashes
 Mailers have to take at least one of the three locks that the program takes: fcntl, flock or MAILBOX.lock. If MAILBOX is a symbolic link, there's a .lock beside the link and another beside the file. The mailbox is rewritten in place, so it keeps its owner and mode, and a mailer may already have it open. After a kill or a power cut it may be half rewritten. Mail can still be appended, and the next run finishes the job and keeps that mail. Mailers that use MAILBOX.lock may have to wait for that run.
 
 Don't edit the mailbox in between. If the next run finds that someone has, it leaves the mailbox alone and fails. To go on, delete from the mailbox the posts that are already in issues, and run once with `--abandon`. That saves the posts that were to stay as `rescued-NNNN.mbox`. Append any that the mailbox has lost.
+
+## Limits
+**Cuts that are misread.** A mailbox doesn't record whether a delivery finished, and these look just like their opposites.
+- Plain text that's cut at a paragraph break, or just after one where it reads like the start of `From `, looks whole, and is published up to the break.
+- A delivery that's cut just after the `>` at the start of a line makes the next `From ` line look quoted. The two are published as one post, or set aside as one if a Content-Length or a boundary shows the cut. So it is with any cut in mid-line, if the next `From ` line has no date.
+- A delivery that a power cut left with zeros in it, but with its end, is published. If the zeros cover its `From ` line, it's the tail of the post before.
+- A body that's cut at a blank line, to just the size that its Content-Length gives when line ends are counted as CR LF, is published.
+
+**Whole messages that are set aside.**
+- A header with nothing after its blank line. A message with an empty body needs the mailbox's own closing blank line as well.
+- A multipart that its sender didn't close, or whose boundary has a non-ASCII byte, an encoded word or a trailing space and so isn't found.
+- The first part of a message that has a line ending in a dated `From ` line, and a header field on the next line. It looks like two deliveries, and the rest is published. Pasting a message's source with a space before its `From ` does this.
+
+**The mailbox's form.** The program expects mboxrd quoting, and lines of the form `From SENDER DATE`, with a date such as `Tue Jan  5 21:30:00 2027` or with none.
+- If your mailer leaves `>From ` as it is (mboxo), such a line loses a `>` in the issue.
+- If it quotes nothing and relies on Content-Length (mboxcl2), a message with a dated `From ` line in its body is split there.
+- A `From ` line of another form, such as one with `ann at club` or `Tue, 5 Jan 2027`, is taken for text, so its message is published as the tail of the post before.
+
+**A mailbox that's moved after a crash.** Every run on that folder fails, even with `--abandon`. Move the mailbox back to its old name, which a run with the new name prints, and run once to finish the recovery. Then it can be moved.
+
+**Posts that answer each other in a circle** all go in the same issue, whatever its size, and one of them has to come first.
 
 ## What's proved, and what's tested
 The proofs cover every input. They don't show that a run ends, or that it never panics.
