@@ -3,11 +3,16 @@
 // A file is first staged under a hidden name. Saving the state commits every staged file at once,
 // and each is then renamed into view. So a file appears just once, even if a sender takes it away
 // between a crash and the recovery.
+//
+// An issue that's to be sent is staged with a hidden copy, which the same save commits. The issue
+// is unsent for just as long as that copy is there, whatever becomes of the published file.
 import bytes { Bytes }
+import file_changes
 import io
 import ./removal { Removal }
 
 const staged_prefix = ".staged-"
+const copy_prefix = ".unsent-"
 
 pub table Kind | extension: Str {
   issue        | ".eml"
@@ -46,7 +51,7 @@ pub type Archive {
     }
   }
 
-pub spec data Staged { item: Item, contents: List<u8> }
+pub spec data Staged { item: Item, contents: List<u8>, is_to_send: Bool }
 
 pub data DamagedState { path: Text }
 
@@ -101,12 +106,15 @@ pub fn Archive.next_number(self, kind: Kind) -> Int {
   @used.of(kind).checked_add(1) else fail io.error(@folder, :too_large)
 }
 
-// Writes the next file of this kind under its hidden name.
-pub fn Archive.stage(edit self, kind: Kind, contents: [u8]) -> Item {
+// Writes the next file of this kind under its hidden name. An issue that's to be sent has an
+// `id_line`, which goes at the top of its copy so that it's the same on every try.
+pub fn Archive.stage(edit self, kind: Kind, contents: [u8], id_line: Text? = none) -> Item {
+  proved require id_line is none or kind == :issue
   claim @pending() == (old self).pending()
   claim if succeeds {
     result == Item { kind, number: (old self).last_number(kind) + 1 }
-      and @staged == old @staged + [Staged { item: result, contents }]
+      and @staged
+        == old @staged + [Staged { item: result, contents, is_to_send: id_line is not none }]
       and every other: Kind {
         @last_number(other)
           == if other == kind { result.number } else { (old self).last_number(other) }
@@ -122,8 +130,12 @@ pub fn Archive.stage(edit self, kind: Kind, contents: [u8]) -> Item {
 
   item = Item { kind, number: @next_number(kind) }
   io.save(@staged_path(item), contents)
+  if id_line is some(line) {
+    io.save(copy_path(@folder, item.number), concat([line, contents]))
+  }
+
   @used.include(item)
-  @staged = proof_only(@staged + [Staged { item, contents }])
+  @staged = proof_only(@staged + [Staged { item, contents, is_to_send: id_line is not none }])
   item
 }
 
@@ -156,14 +168,23 @@ pub fn Archive.publish(self, on_published: fn(Item)) {
 
   // A committed one is never discarded, unless it's a second name for the published file.
   claim before io.remove(removed, _) {
-    last Archive.staged_path(_, item) returned path
-      and path == removed
-      and (not @is_committed(item)
-        or last io.is_same_file(removed, @published_path(item)) returned true)
+    (last copy_path(_, number) returned path
+        and path == removed
+        and number > @state.committed.issue)
+      or (last Archive.staged_path(_, item) returned path
+        and path == removed
+        and (not @is_committed(item)
+          or last io.is_same_file(removed, @published_path(item)) returned true))
   }
 
-  staged =
-    io.list_names(@folder).filter_map(name => Item.parse(try name.strip_prefix(staged_prefix)))
+  names = io.list_names(@folder)
+
+  // The next issue takes such a copy's number, and may not be one to send.
+  for number in copies_among(names) {
+    if number > @state.committed.issue { io.remove(copy_path(@folder, number)) }
+  }
+
+  staged = names.filter_map(name => Item.parse(try name.strip_prefix(staged_prefix)))
   for item in staged.sorted_by(item => item.number) {
     from = @staged_path(item)
     to = @published_path(item)
@@ -176,6 +197,34 @@ pub fn Archive.publish(self, on_published: fn(Item)) {
       on_published(item)
     }
   }
+}
+
+// Returns the numbers of the unsent issues, lowest first.
+pub fn Archive.unsent(self) -> List<Int> {
+  copies_among(io.list_names(@folder)).filter(number => number <= @state.committed.issue).sorted()
+}
+
+// Returns a file with no name, that has `header` and then an unsent issue's copy.
+pub fn Archive.open_message(self, number: Int, header: Str) -> io.File {
+  message = concat([header, io.read(copy_path(@folder, number))])
+  file = file_changes.create_unnamed(@folder)
+  file.add(message)
+  file
+}
+
+// Records that an issue has been sent or skipped. That takes no room on the disk.
+pub fn Archive.settle(self, number: Int) { io.remove(copy_path(@folder, number)) }
+
+// A copy's name has no extension, so that it isn't swept up with the published files.
+fn copy_name(number: Int) -> Text { "{copy_prefix}{number.zero_pad(4)}" }
+
+fn copy_path(folder: Path, number: Int) -> Path { "{folder}/{copy_name(number)}" }
+
+fn copies_among(names: [Text]) -> List<Int> {
+  names.filter_map(name => {
+    number = try (try name.strip_prefix(copy_prefix)).parse_digits(10)
+    if copy_name(number) == name { number } else { none }
+  })
 }
 
 fn Archive.staged_path(self, item: Item) -> Path { "{@folder}/{staged_prefix}{item.name()}" }

@@ -3,9 +3,9 @@ import system { FakeDisk }
 with Fs, Disk, FileInfo, FileControl = FakeDisk.new()
 
 // Opens the folder as a new run would, and stages one file.
-fn stage_one(kind: Kind, should_commit: Bool) {
+fn stage_one(kind: Kind, should_commit: Bool, id_line: Text? = none) {
   var archive = Archive.open("out", 0s)
-  _ = archive.stage(kind, "number {archive.next_number(kind)}")
+  _ = archive.stage(kind, "number {archive.next_number(kind)}", id_line)
   if should_commit { archive.commit(none) }
 }
 
@@ -83,4 +83,35 @@ test "a name that's only like an issue's doesn't count" {
   io.save("out/{each("issue-41.eml", "issue-00041.eml", "issue-0041.mbox")}", "notes")
   stage_one(:issue, should_commit: true)
   expect publish_all() == ["issue-0001.eml"]
+}
+
+fn unsent() -> List<Int> { Archive.open("out", 0s).unsent() }
+
+test "an issue is unsent from its commit until it's settled, wherever its file goes" {
+  stage_one(:issue, should_commit: true, id_line: "ID\n")
+  expect unsent() == [1] and publish_all() == ["issue-0001.eml"]
+  expect io.read_text("out/issue-0001.eml") == "number 1"
+  io.remove("out/issue-0001.eml")
+
+  archive = Archive.open("out", 0s)
+  expect archive.open_message(1, "To\n").read_all() == "To\nID\nnumber 1".bytes
+  expect archive.unsent() == [1]
+  archive.settle(1)
+  expect archive.unsent().is_empty() and io.list_names("out") == [".state"]
+}
+
+test "an uncommitted copy isn't taken for that of the next issue" {
+  stage_one(:issue, should_commit: false, id_line: "ID\n")
+  expect unsent().is_empty()
+  expect publish_all().is_empty() and io.list_names("out").is_empty()
+  stage_one(:issue, should_commit: true)
+  expect unsent().is_empty()
+}
+
+test "unsent issues are in order of number, and a name that's only like a copy's isn't one" {
+  io.make_folders("out")
+  io.save("out/issue-9998.eml", "an old issue")
+  io.save("out/{each(".unsent-41", ".unsent-0041.bak")}", "notes")
+  for _ in 0..2 { stage_one(:issue, should_commit: true, id_line: "ID\n") }
+  expect unsent() == [9999, 10_000]
 }
