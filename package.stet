@@ -5,3 +5,7 @@ limits src/main.stet
   // The mailbox can be anywhere, and no narrower line covers the dot lock that has to be beside it.
   may edit anything
   only src/mailbox, src/archive may use files except files.read
+  may run $--mailer *
+  only src/mailer may use programs
+  // An address may begin with +, which exec.any_argument refuses.
+  only src/mailer may use exec.any_program

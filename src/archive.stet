@@ -7,7 +7,6 @@
 // An issue that's to be sent is staged with a hidden copy, which the same save commits. The issue
 // is unsent for just as long as that copy is there, whatever becomes of the published file.
 import bytes { Bytes }
-import file_changes
 import io
 import ./removal { Removal }
 
@@ -204,16 +203,29 @@ pub fn Archive.unsent(self) -> List<Int> {
   copies_among(io.list_names(@folder)).filter(number => number <= @state.committed.issue).sorted()
 }
 
-// Returns a file with no name, that has `header` and then an unsent issue's copy.
-pub fn Archive.open_message(self, number: Int, header: Str) -> io.File {
+// Writes `header` and then an unsent issue's copy to a hidden file, and returns its path.
+pub fn Archive.write_message(self, number: Int, header: Str) -> Path {
   message = concat([header, io.read(copy_path(@folder, number))])
-  file = file_changes.create_unnamed(@folder)
+
+  // A killed run's mailer may still be reading the last one, so that's never written over. This
+  // also syncs the folder, in case that run had just settled an earlier issue.
+  @remove_message()
+  file = io.create_new(@message_path(), replacing: none)
   file.add(message)
-  file
+  file.sync()
+  @message_path()
 }
 
-// Records that an issue has been sent or skipped. That takes no room on the disk.
-pub fn Archive.settle(self, number: Int) { io.remove(copy_path(@folder, number)) }
+pub fn Archive.remove_message(self) { io.remove(@message_path()) }
+
+// Records that an issue has been sent or skipped, which takes no room on the disk. The message goes
+// first, so that it never outlasts the copy.
+pub fn Archive.settle(self, number: Int) {
+  @remove_message()
+  io.remove(copy_path(@folder, number))
+}
+
+fn Archive.message_path(self) -> Path { "{@folder}/.sending" }
 
 // A copy's name has no extension, so that it isn't swept up with the published files.
 fn copy_name(number: Int) -> Text { "{copy_prefix}{number.zero_pad(4)}" }

@@ -94,7 +94,7 @@ test "an issue is unsent from its commit until it's settled, wherever its file g
   io.remove("out/issue-0001.eml")
 
   archive = Archive.open("out", 0s)
-  expect archive.open_message(1, "To\n").read_all() == "To\nID\nnumber 1".bytes
+  expect io.read_text(archive.write_message(1, "To\n")) == "To\nID\nnumber 1"
   expect archive.unsent() == [1]
   archive.settle(1)
   expect archive.unsent().is_empty() and io.list_names("out") == [".state"]

@@ -1,18 +1,28 @@
-// One run: finish what an earlier run left undone, and then publish what's due.
+// One run: finish what an earlier run left undone, publish what's due, and then send it.
 import io
+import tasks
 import zone
 import ./archive { Archive, Pending, Staged }
 import ./conversations { Entry }
 import ./deliveries { Delivery }
 import ./issue
 import ./mailbox { Mailbox }
+import ./mailer { Mailer }
 import ./plan
 import ./post { Post }
 import ./removal { Removal, is_image }
+import ./sending
 import ./separator
 
-// `may_abandon` lets the run give up an earlier removal that can't be finished.
-pub data Rules { title: Text, policy: plan.Policy, local_zone: zone.Zone, may_abandon: Bool }
+// `may_abandon` lets the run give up an earlier removal that can't be finished. Sending is on
+// if there's a `mailer`.
+pub data Rules {
+  title: Text,
+  policy: plan.Policy,
+  local_zone: zone.Zone,
+  may_abandon: Bool,
+  mailer: Mailer?,
+}
 
 // What a run has done. It's filled in as the run goes, so that it's still true after a failure.
 pub data Report {
@@ -20,6 +30,8 @@ pub data Report {
   details: Map<archive.Item, Text> = Map(),
   has_recovered: Bool = false,
   waiting: Size? = none,
+  sent: List<archive.Item> = [],
+  unsent: Size = 0,
 }
 
 pub type Refusal = not_a_mailbox | changed_by_another | other_mailbox_pending(Text)
@@ -53,6 +65,10 @@ pub fn run(
     Archive.stage,
     Archive.commit,
     Archive.publish,
+    Archive.write_message,
+    Archive.remove_message,
+    Archive.settle,
+    Mailer.hand_over,
   ]
 
   // It's given up only if the user allows that, and the mailbox has been edited.
@@ -67,12 +83,36 @@ pub fn run(
 
   name = io.real_path(location.path)
   var archive = Archive.open(folder, wait)
+  drain_and_send(location, name, rules, wait, edit archive, edit report) catch e {
+    count_unsent(archive, edit report) catch _ {}  // The first failure is the one to report.
+    fail e
+  }
+
+  count_unsent(archive, edit report)
+}
+
+fn drain_and_send(
+  location: mailbox.Location,
+  name: Str,
+  rules: Rules,
+  wait: Duration,
+  edit archive: Archive,
+  edit report: Report,
+) {
+  proved require archive.staged.size == 0
+
   mailbox.with_locks(location, wait, locked => {
     recover(locked, name, rules, edit archive, edit report)
     waiting = begin(locked, name, rules, edit archive, edit report)
     finish(locked, name, edit archive, edit report)
     report.waiting = waiting
   })
+
+  if rules.mailer is some(mailer) { sending.send(archive, mailer, edit report.sent) }
+}
+
+fn count_unsent(archive: Archive, edit report: Report) {
+  report.unsent = tasks.uncanceled(forever, () => archive.unsent().size)
 }
 
 fn recover(locked: Mailbox, name: Str, rules: Rules, edit archive: Archive, edit report: Report) {
@@ -128,7 +168,7 @@ fn begin(
       and last deliveries.split returned found
       and last plan.make returned planned
       and last Clock.now returned now
-      and are_files_for(committing.staged, incomplete_in(found), planned.issues, rules.title, now)
+      and are_files_for(committing.staged, incomplete_in(found), planned.issues, rules, now)
       and pending is some(saved)
       and saved.mailbox == name
       and saved.removal.old_size == contents.size
@@ -158,7 +198,7 @@ fn begin(
   now = Clock.now()
   entries = conversations.arrange(read_posts(found, rules.local_zone))
   planned = plan.make(entries, rules.policy, now)
-  stage_issues(planned.issues, rules.title, now, edit archive, edit report)
+  stage_issues(planned.issues, rules, now, edit archive, edit report)
 
   if planned.waiting.size < found.size {
     // Recovery counts on finding these contents again, even if a mailer didn't sync them.
@@ -201,7 +241,7 @@ fn read_posts(found: [Delivery], local_zone: zone.Zone) -> List<Post> {
 
 fn stage_issues(
   issues: [[Entry]],
-  title: Str,
+  rules: Rules,
   now: Moment,
   edit archive: Archive,
   edit report: Report,
@@ -209,16 +249,17 @@ fn stage_issues(
   spec earlier = old archive.staged
   claim if succeeds {
     earlier.is_prefix_of(archive.staged)
-      and are_issues(archive.staged[earlier.size..], issues, title, now)
+      and are_issues(archive.staged[earlier.size..], issues, rules, now)
   }
 
   for at, batch in issues {
     invariant earlier.is_prefix_of(archive.staged)
-      and are_issues(archive.staged[earlier.size..], issues[..at], title, now)
+      and are_issues(archive.staged[earlier.size..], issues[..at], rules, now)
     invariant at == 0
       or archive.staged[earlier.size].item.number + at - 1 == archive.last_number(:issue)
 
-    item = archive.stage(:issue, issue.render(title, archive.next_number(:issue), now, batch))
+    text = issue.render(rules.title, archive.next_number(:issue), now, batch)
+    item = archive.stage(:issue, text, rules.mailer.map(_ => mailer.new_id_line()))
     report.details[item] = batch.size.with_noun("post", "posts")
   }
 }
@@ -305,12 +346,12 @@ spec fn are_files_for(
   files: [Staged],
   incomplete: [Delivery],
   issues: [[Entry]],
-  title: Str,
+  rules: Rules,
   date: Moment,
 ) -> Bool {
   incomplete.size <= files.size
     and are_set_aside(files[..incomplete.size], incomplete)
-    and are_issues(files[incomplete.size..], issues, title, date)
+    and are_issues(files[incomplete.size..], issues, rules, date)
 }
 
 // There's a file for each delivery, with exactly its bytes.
@@ -321,12 +362,13 @@ spec fn are_set_aside(files: [Staged], incomplete: [Delivery]) -> Bool {
 }
 
 // There's a file for each issue, with its posts and no others, and they're numbered in order with
-// no gap.
-spec fn are_issues(files: [Staged], issues: [[Entry]], title: Str, date: Moment) -> Bool {
+// no gap. They're to be sent just if sending is on.
+spec fn are_issues(files: [Staged], issues: [[Entry]], rules: Rules, date: Moment) -> Bool {
   files.size == issues.size and every at, file in files {
     file.item.kind == :issue
       and file.item.number == files[0].item.number + at
-      and issue.is_issue(file.contents, title, file.item.number, date, issues[at])
+      and file.is_to_send == (rules.mailer is not none)
+      and issue.is_issue(file.contents, rules.title, file.item.number, date, issues[at])
   }
 }
 

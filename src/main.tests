@@ -19,7 +19,13 @@ fn mail(id: Str, answers: Str = "") -> Text {
 }
 
 fn with_mailbox(contents: Str, scene: fn()) {
-  scenarios.run(main, autostart: false, files: [("mbox", contents)], scene)
+  scenarios.run(
+    main,
+    autostart: false,
+    files: [("mbox", contents)],
+    other_programs: run_mailer,
+    scene,
+  )
 }
 
 // Returns the messages in each issue, as a mail program finds them.
@@ -390,5 +396,180 @@ test "after any history, each message is read once, whole, and after what it ans
     }
 
     expect set_aside().join("") == delivered.torn
+  })
+}
+
+// ## Sending
+
+const addresses = "--from digest@example.org --to members@example.org"
+const with_sendmail = "--mailer sendmail {addresses}"
+
+// What the mailers were handed. It's kept off the machine, so no crash loses it.
+port Relay {
+  record(attempt: Attempt)
+}
+
+data Attempt { arguments: List<Text>, input: Text }
+shared type FakeRelay { attempts: List<Attempt> = [] }
+
+FakeRelay is Relay {
+  fn record(edit self, attempt: Attempt) { @attempts.push(attempt) }
+}
+
+with Relay = FakeRelay {}
+
+// Plays each of the mailers that the tests name.
+fn run_mailer(name: Str) -> u8 {
+  input = io.read_stdin() catch _ { return 74 }
+  Relay.record(Attempt { arguments: Env.args().map(word => "{word}"), input: input.utf8_lossy() })
+  match name {
+    "sendmail" | "true" => 0
+    "chatty" => {
+      Console.print("queued")
+      io.report(0, "the relay is slow")
+    }
+    "slow" => if tasks.sleep(10s) is :woke { 0 } else { 1 }
+    "stuck" => if tasks.sleep(24h) is :woke { 0 } else { 1 }
+    else => 1
+  }
+}
+
+fn Attempt.field(self, name: Str) -> Text {
+  mime.Headers.parse(@input).get_text(name) else panic("every message has this field")
+}
+
+// Returns the number of the issue in each attempt.
+fn handed_over() -> List<Int> {
+  Relay.attempts.map(attempt => {
+    attempt.field("subject").trim_prefix("Digest, issue ").to_int() else panic("it's an issue")
+  })
+}
+
+fn hidden_files() -> List<Text> {
+  main_host().run_function(() => io.list_names("out")).filter(name => name.starts_with("."))
+}
+
+// Returns a post from long ago, like those in the ticket's cases.
+fn old_post(id: Int, more_fields: Str = "") -> Text {
+  "From ann@example.org Sun Jan  5 22:10:00 2020\nSubject: Saturn\n"
+    + "Message-ID: <{id}@example.org>\n{more_fields}\nThe rings are opening again.\n\n"
+}
+
+fn old_conversation() -> Text { old_post(1) + old_post(2, "In-Reply-To: <1@example.org>\n") }
+
+test "an issue is addressed and sent once, and what's set aside isn't" with scenarios {
+  with_mailbox(old_conversation() + torn, () => {
+    expect run_command("mbox out --mailer true {addresses} --reply-to club@example.org")
+      == CommandResult {
+        stdout: "set aside incomplete-0001.mbox (it ends in its body)\n"
+          + "published issue-0001.eml (2 posts)\n0 posts waiting\nsent issue-0001.eml\n",
+      }
+
+    expect run_command("mbox out --mailer false {addresses}")
+      == CommandResult { stdout: "0 posts waiting\n" }
+    [attempt] = Relay.attempts else panic("one issue is handed over")
+    expect attempt.arguments == ["-i", "-f", "digest@example.org", "--", "members@example.org"]
+    expect attempt.input
+      == "From: digest@example.org\nTo: members@example.org\n"
+        + "Reply-To: club@example.org\nMessage-ID: {attempt.field("message-id")}\n"
+        + (try read_file("out/issue-0001.eml"))
+    expect hidden_files() == [".state"]
+  })
+}
+
+test "a refused issue holds up the rest, and is tried again with the next run's addresses"
+    with scenarios {
+  with_mailbox(old_conversation(), () => {
+    expect run_command("mbox out --max-size 1 --mailer false {addresses}") == CommandResult {
+      exit_code: 75,
+      stdout: "published issue-0001.eml (1 post)\npublished issue-0002.eml (1 post)\n0 posts waiting\n2 issues unsent\n",
+      stderr: "digest: false didn't take issue-0001.eml: it exited with code 1\n",
+    }
+
+    published = read_file("out/issue-0001.eml") else panic("it was published")
+    scenarios.remove_file("out/issue-0001.eml")
+    write_file("out/issue-0002.eml", "edited")
+    deliver(old_post(3))
+    expect run_command("mbox out") == CommandResult {
+      stdout: "published issue-0003.eml (1 post)\n0 posts waiting\n2 issues unsent\n",
+    }
+
+    expect run_command("mbox out --mailer sendmail --from +a@b --to c@d")
+      == CommandResult { stdout: "0 posts waiting\nsent issue-0001.eml\nsent issue-0002.eml\n" }
+    expect handed_over() == [1, 1, 2]
+    ids = Relay.attempts.map(attempt => attempt.field("message-id"))
+    expect Relay.attempts[1].input == "From: +a@b\nTo: c@d\nMessage-ID: {ids[0]}\n{published}"
+    expect ids[2] != ids[0]
+  })
+}
+
+test "the same issue in another folder has another Message-ID" with scenarios {
+  with_mailbox("", () => {
+    for folder in ["out", "other"] {
+      deliver(old_post(1))
+      expect run_command("mbox {folder} {with_sendmail}").exit_code == 0
+    }
+
+    expect Relay.attempts[0].field("message-id") != Relay.attempts[1].field("message-id")
+  })
+}
+
+test "a mailer that can't be started leaves the issue unsent" with scenarios {
+  Exec.only_scripts = true
+  with_mailbox(old_post(1), () => {
+    expect run_command("mbox out --mailer no-such-mailer {addresses}") == CommandResult {
+      exit_code: 75,
+      stdout: "published issue-0001.eml (1 post)\n0 posts waiting\n1 issue unsent\n",
+      stderr: "digest: no-such-mailer didn't take issue-0001.eml: no such file or folder\n",
+    }
+  })
+}
+
+test "a mailer is stopped after --send-wait, which is 5 minutes by default" with scenarios {
+  (option, limit) = each(("", 5m), ("--send-wait 1h", 1h))
+  with_mailbox(old_post(1), () => {
+    process = scenarios.start_command("mbox out --mailer stuck {addresses} {option}")
+    expect process.wait_for_exit(limit - 1s) is none
+    expect process.wait_for_exit(3s) == 75
+    expect process.stderr() == "digest: stuck didn't take issue-0001.eml: it timed out\n"
+    expect process.stdout().ends_with("1 issue unsent\n")
+  })
+}
+
+test "a mailer's output is dropped, and its errors are passed on" with scenarios {
+  with_mailbox(old_post(1), () => {
+    expect run_command("mbox out --mailer chatty {addresses}") == CommandResult {
+      stdout: "published issue-0001.eml (1 post)\n0 posts waiting\nsent issue-0001.eml\n",
+      stderr: "the relay is slow\n",
+    }
+  })
+}
+
+test "a run that has failed sends nothing" with scenarios {
+  with_mailbox(old_post(1), () => {
+    expect run_command("mbox out --mailer false {addresses}").exit_code == 75
+    write_file("mbox", "Friday: star party\n")
+    failed = run_command("mbox out {with_sendmail}")
+    expect failed.exit_code == 1 and failed.stdout == "1 issue unsent\n" and handed_over() == [1]
+  })
+}
+
+test "a wrong option for sending is named, and changes nothing" with scenarios {
+  (options, name) = each(
+    ("--mailer true", "--from"),
+    ("--mailer true --from a@b", "--to"),
+    (copy addresses, "--mailer"),
+    ("--mailer '' {addresses}", "--mailer"),
+    ("--reply-to a@b", "--reply-to"),
+    ("--send-wait 5m", "--send-wait"),
+    ("{with_sendmail} --send-wait 0s", "--send-wait"),
+    ("{with_sendmail} --reply-to club", "--reply-to"),
+    ("--mailer true --from=-a@b --to c@d", "--from"),
+    ("--mailer true --from a@b --to 'members@example.org\nBcc: eve'", "--to"),
+  )
+  with_mailbox(old_post(1), () => {
+    refused = run_command("mbox out {options}")
+    expect refused.exit_code == 2 and refused.stdout == "" and refused.stderr.contains(name)
+    expect read_file("mbox") == old_post(1) and not main_host().run_function(() => io.exists("out"))
   })
 }
