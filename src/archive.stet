@@ -199,8 +199,15 @@ pub fn Archive.publish(self, on_published: fn(Item)) {
 }
 
 // Returns the numbers of the unsent issues, lowest first.
-pub fn Archive.unsent(self) -> List<Int> {
-  copies_among(io.list_names(@folder)).filter(number => number <= @state.committed.issue).sorted()
+pub fn Archive.unsent(self) -> List<Int> { list_unsent(@folder, @state) }
+
+// Does the same without making, locking or changing the folder.
+pub fn peek_unsent(folder: Path) -> List<Int> {
+  if io.exists(folder) { list_unsent(folder, load(folder)) } else { [] }
+}
+
+fn list_unsent(folder: Path, state: State) -> List<Int> {
+  copies_among(io.list_names(folder)).filter(number => number <= state.committed.issue).sorted()
 }
 
 // Writes `header` and then an unsent issue's copy to a hidden file, and returns its path.

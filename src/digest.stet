@@ -15,13 +15,14 @@ import ./sending
 import ./separator
 
 // `may_abandon` lets the run give up an earlier removal that can't be finished. Sending is on
-// if there's a `mailer`.
+// if there's a `mailer`, and `skips` are the numbers of the issues to give up sending.
 pub data Rules {
   title: Text,
   policy: plan.Policy,
   local_zone: zone.Zone,
   may_abandon: Bool,
   mailer: Mailer?,
+  skips: List<Int>,
 }
 
 // What a run has done. It's filled in as the run goes, so that it's still true after a failure.
@@ -30,6 +31,7 @@ pub data Report {
   details: Map<archive.Item, Text> = Map(),
   has_recovered: Bool = false,
   waiting: Size? = none,
+  skipped: List<archive.Item> = [],
   sent: List<archive.Item> = [],
   unsent: Size = 0,
 }
@@ -82,7 +84,16 @@ pub fn run(
   }
 
   name = io.real_path(location.path)
+
+  // Opening the folder may change it, and another run may send the issue while this one waits.
+  has_skips = not rules.skips.is_empty()
+  if has_skips {
+    sending.check_skips(rules.skips, archive.peek_unsent(folder))
+  }
+
   var archive = Archive.open(folder, wait)
+  if has_skips { sending.check_skips(rules.skips, archive.unsent()) }
+
   drain_and_send(location, name, rules, wait, edit archive, edit report) catch e {
     count_unsent(archive, edit report) catch _ {}  // The first failure is the one to report.
     fail e
@@ -108,6 +119,7 @@ fn drain_and_send(
     report.waiting = waiting
   })
 
+  sending.skip(archive, rules.skips, edit report.skipped)
   if rules.mailer is some(mailer) { sending.send(archive, mailer, edit report.sent) }
 }
 

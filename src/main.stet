@@ -40,6 +40,7 @@ data Options {
   to: Address?,            // the address that they're sent to
   reply_to: Address?,      // the address for replies
   send_wait: TimeLimit?,   // how long the mailer may take over an issue (5m by default)
+  skip: List<Int>,         // give up sending issue N
 }
 
 Options is cli.Cli {
@@ -50,7 +51,8 @@ Options is cli.Cli {
   from as "--from ADDRESS",
   to as "--to ADDRESS",
   reply_to as "--reply-to ADDRESS",
-  send_wait as "--send-wait TIME"
+  send_wait as "--send-wait TIME",
+  skip as "--skip N"
 }
 
 fn main() -> u8 {
@@ -73,6 +75,7 @@ fn run(options: Options) -> u8 {
     local_zone,
     may_abandon: options.abandon,
     mailer,
+    skips: Set.of(options.skip).keys().sorted(),
   }
 
   path = options.mailbox.path()
@@ -87,6 +90,8 @@ fn run(options: Options) -> u8 {
         io.report(if error.reason is :busy { try_again_exit_code } else { 1 }, "digest: {error}")
       archive.DamagedState(damaged) => io.report(1, "digest: {damaged.path} is damaged")
       digest.Refusal(refusal) => io.report(1, "digest: {explain(refusal, path)}")
+      sending.NotUnsent { number } =>
+        io.report(1, "digest: can't skip issue {number}, which isn't unsent")
       sending.NotTaken { issue, program, cause } =>
         io.report(try_again_exit_code, "digest: {program} didn't take {issue.name()}: {cause}")
     }
@@ -150,6 +155,7 @@ fn print(report: digest.Report) {
   }
 
   if report.waiting is some(count) { Console.print("{count.with_noun("post", "posts")} waiting") }
+  for item in report.skipped { Console.print("skipped {item.name()}") }
   for item in report.sent { Console.print("sent {item.name()}") }
   if report.unsent > 0 {
     Console.print("{report.unsent.with_noun("issue", "issues")} unsent")

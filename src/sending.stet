@@ -1,4 +1,4 @@
-// Sends the unsent issues. The folder stays locked meanwhile, so no two runs send the same one.
+// Sends or skips the unsent issues. The folder stays locked, so no two runs send the same one.
 import exec
 import io
 import tasks
@@ -6,6 +6,22 @@ import ./archive { Archive, Item }
 import ./mailer { Mailer }
 
 pub data NotTaken { issue: Item, program: Text, cause: exec.FailureCause }
+
+pub data NotUnsent { number: Int }
+
+pub fn check_skips(skips: [Int], unsent: [Int]) {
+  for number in skips {
+    if not unsent.has(number) { fail NotUnsent { number } }
+  }
+}
+
+// Gives up sending these issues.
+pub fn skip(archive: Archive, skips: [Int], edit skipped: List<Item>) {
+  for number in skips {
+    tasks.uncanceled(forever, () => archive.settle(number))
+    skipped.push(Item { kind: :issue, number })
+  }
+}
 
 // Hands over each unsent issue, lowest number first, and stops at one that isn't taken. A cancel
 // only stops it between issues, since one that's interrupted might have to be sent twice.
