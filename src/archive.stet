@@ -93,6 +93,9 @@ pub fn Archive.open(folder: Path, wait: Duration) -> Archive {
   // A run that failed while it saved this may have left it readable, but not durable.
   if state.pending is not none { save(folder, state) }
 
+  // So it is with an issue that was being settled, which a power cut would make unsent again.
+  io.sync(folder)
+
   var used = state.committed
   for item in io.list_names(folder).filter_map(name => Item.parse(name)) { used.include(item) }
   Archive { folder, lock, state, used }
@@ -203,7 +206,9 @@ pub fn Archive.unsent(self) -> List<Int> { list_unsent(@folder, @state) }
 
 // Does the same without making, locking or changing the folder.
 pub fn peek_unsent(folder: Path) -> List<Int> {
-  if io.exists(folder) { list_unsent(folder, load(folder)) } else { [] }
+  if not io.exists(folder) { return [] }
+  io.sync(folder)  // This is for the same reason as in `Archive.open`.
+  list_unsent(folder, load(folder))
 }
 
 fn list_unsent(folder: Path, state: State) -> List<Int> {
@@ -214,8 +219,7 @@ fn list_unsent(folder: Path, state: State) -> List<Int> {
 pub fn Archive.write_message(self, number: Int, header: Str) -> Path {
   message = concat([header, io.read(copy_path(@folder, number))])
 
-  // A killed run's mailer may still be reading the last one, so that's never written over. This
-  // also syncs the folder, in case that run had just settled an earlier issue.
+  // A killed run's mailer may still be reading the last one, so that's never written over.
   @remove_message()
   file = io.create_new(@message_path(), replacing: none)
   file.add(message)

@@ -63,6 +63,7 @@ pub fn run(
     Mailbox.overwrite,
     Mailbox.cut_to,
     Mailbox.sync,
+    archive.peek_unsent,
     Archive.open,
     Archive.stage,
     Archive.commit,

@@ -185,8 +185,9 @@ fn deliver(message: Str) {
 }
 
 // Runs `command`, and kills it before this file operation. Returns false if it ended first.
-fn kill_at(operation: Int) -> Bool {
-  (_, killed) = sim.pause_at_file_operation(operation, 1m, () => run_command(command), sim.kill)
+fn kill_at(operation: Int, options: Str = "") -> Bool {
+  (_, killed) =
+    sim.pause_at_file_operation(operation, 1m, () => run_command("{command} {options}"), sim.kill)
   killed is not none
 }
 
@@ -428,10 +429,23 @@ fn run_mailer(name: Str) -> u8 {
       Console.print("queued")
       io.report(0, "the relay is slow")
     }
+    "loopback" => {
+      post_back() catch _ { return 75 }
+      0
+    }
     "slow" => if tasks.sleep(10s) is :woke { 0 } else { 1 }
     "stuck" => if tasks.sleep(24h) is :woke { 0 } else { 1 }
     else => 1
   }
+}
+
+// Delivers a post to the mailbox, and fails unless its locks are free.
+fn post_back() {
+  mailbox.with_locks(
+    mailbox.Location { path: "mbox" },
+    0s,
+    _ => io.open_to_write("mbox").add(mail("back")),
+  )
 }
 
 fn Attempt.field(self, name: Str) -> Text {
@@ -644,5 +658,163 @@ test "a skip is left for later along with a busy mailbox" with scenarios {
     write_file("mbox.lock", "4711\n")
     busy = run_command("mbox out --skip 42")
     expect busy.exit_code == 75 and busy.stdout == "2 issues unsent\n"
+  })
+}
+
+// ## Crashes and races in sending
+
+// Checks that each attempt was the whole published issue, and had that issue's own Message-ID.
+fn expect_whole_issues() {
+  var ids = Map<Int, Text>()
+  for at, number in handed_over() {
+    attempt = Relay.attempts[at]
+    id = copy ids.get_or_insert(number, attempt.field("message-id"))
+    expect attempt.input
+      == "From: digest@example.org\nTo: members@example.org\nMessage-ID: {id}\n"
+        + (try read_file("out/issue-{number.zero_pad(4)}.eml"))
+  }
+
+  expect Set.of(ids.values()).size == ids.size
+}
+
+// Checks that just these issues were handed over, in order, with up to `repeats` tries over again.
+fn expect_sent(numbers: [Int], repeats: Int) {
+  var tried = handed_over()
+  expect tried.size <= numbers.size + repeats
+  tried.dedup()
+  expect tried == numbers
+  expect_whole_issues()
+  expect hidden_files().all(name => name.contains(".state"))
+}
+
+test "whatever fails, each issue is sent whole and in order, and at most one is repeated"
+    with scenarios {
+  set_time_limit(120s)
+  with_busy_mailbox(() => {
+    sending = "{command} --max-age 0s {with_sendmail}"
+    first = simulate(() => run_command(sending))
+    expect run_command(sending).exit_code == 0
+    scenarios.power_loss()
+    expect run_command(sending) == CommandResult { stdout: "0 posts waiting\n" }
+    expect_drained([])
+    expect_sent([1, 2], repeats: if first.exit_code == 0 { 0 } else { 1 })
+  })
+}
+
+test "whatever fails in a skip, no other issue is lost, and a skip that's reported lasts"
+    with scenarios {
+  set_time_limit(120s)
+  with_two_unsent(() => {
+    first = simulate(() => run_command("mbox out --skip 42 {with_sendmail}"))
+    if not first.stdout.contains("skipped") { _ = run_command("mbox out --skip 42") }
+    expect run_command("mbox out {with_sendmail}").exit_code == 0
+    expect_sent([43], repeats: if first.exit_code == 0 { 0 } else { 1 })
+  })
+}
+
+test "after a kill, an issue is sent just if the run that made it had sending on" with scenarios {
+  set_time_limit(120s)
+  operation = each(1..=operation_limit)
+  was_on = each(true, false)
+  with_busy_mailbox(() => {
+    was_killed = kill_at(operation, if was_on { with_sendmail } else { "" })
+    if operation == operation_limit { expect not was_killed }
+    next = run_command("{command} {if was_on { "" } else { with_sendmail }}")
+    is_remade = next.stdout.contains("issue-0001.eml (2 posts)")
+    expect next.exit_code == 0 and run_command("{command} {with_sendmail}").exit_code == 0
+    expect_drained([])
+    if was_on != is_remade {
+      expect_sent([1], repeats: if was_on and was_killed { 1 } else { 0 })
+    } else {
+      expect handed_over().is_empty()
+    }
+  })
+}
+
+test "a run that's killed beside its mailer leaves no copy once the issue is skipped"
+    with scenarios {
+  with_mailbox(old_post(1), () => {
+    process = scenarios.start_command("mbox out --mailer stuck {addresses}")
+    scenarios.wait(1m)
+    process.signal(:kill)
+    expect run_command("mbox out --skip 1").stdout == "0 posts waiting\nskipped issue-0001.eml\n"
+    expect hidden_files() == [".state"]
+  })
+}
+
+test "runs that overlap send each issue once, in order" with scenarios {
+  with_busy_mailbox(() => {
+    sending = "{command} --max-age 0s --wait 1h --mailer slow {addresses}"
+    results = simulate(only: [], () => tasks.map_index(3, _ => run_command(sending)))
+    expect results.all(result => result.exit_code == 0)
+    expect_sent([1, 2], repeats: 0)
+  })
+}
+
+test "a run that's told to stop lets its mailer finish, and starts no other" with scenarios {
+  with_two_unsent(() => {
+    process = scenarios.start_command("mbox out --mailer slow {addresses}")
+    scenarios.wait(1s)
+    process.signal(each(:term, :int, :hup))
+    expect process.wait_for_exit(1m) is not none
+    expect process.stdout() == "0 posts waiting\nsent issue-0042.eml\n1 issue unsent\n"
+    expect run_command("mbox out {with_sendmail}").exit_code == 0
+    expect_sent([42, 43], repeats: 0)
+  })
+}
+
+test "the mailer can deliver to the mailbox" with scenarios {
+  with_mailbox(old_conversation(), () => {
+    expect run_command("mbox out --max-size 1 --mailer loopback {addresses}").exit_code == 0
+    expect run_command("mbox out --max-age 0s").exit_code == 0
+    expect issues() == [["Saturn"], ["Saturn"], ["back", "back"]]
+  })
+}
+
+// A run that has one new post to publish, or none.
+data SendingRun { has_post: Bool, mailer: Temper?, should_skip: Bool }
+type Temper = takes | refuses
+type SendingRuns = List<SendingRun> where it.size <= 10
+
+test "any series of runs prints and sends what a queue of numbers would" (runs: SendingRuns)
+    with scenarios {
+  set_time_limit(120s)
+  with_mailbox("", () => {
+    var queue = List<Int>(), tried = List<Int>(), last = 0
+    for step in runs {
+      var options = "", lines = "", exit_code = 0
+      skipped = if step.should_skip { copy queue.last() } else { none }
+      if step.has_post {
+        last += 1
+        deliver(old_post(last))
+        lines.add("published issue-{last.zero_pad(4)}.eml (1 post)\n")
+        if step.mailer is not none { queue.push(last) }
+      }
+
+      lines.add("0 posts waiting\n")
+      if skipped is some(number) {
+        options.add(" --skip {number}")
+        lines.add("skipped issue-{number.zero_pad(4)}.eml\n")
+        queue.retain(other => other != number)
+      }
+
+      if step.mailer is some(temper) { options.add(" --mailer {temper is :takes} {addresses}") }
+      if step.mailer == :takes {
+        for number in queue { lines.add("sent issue-{number.zero_pad(4)}.eml\n") }
+        tried.append(replace(edit queue, []))
+      } else if step.mailer == :refuses and queue.first() is some(number) {
+        tried.push(number)
+        exit_code = 75
+      }
+
+      if queue.size > 0 {
+        lines.add("{queue.size} issue{if queue.size > 1 { "s" } else { "" }} unsent\n")
+      }
+
+      ran = run_command("mbox out{options}")
+      expect ran.exit_code == exit_code and ran.stdout == lines and handed_over() == tried
+    }
+
+    expect_whole_issues()
   })
 }
