@@ -12,16 +12,16 @@ def post(own, answered, body="Clear skies.\n" * 30):
     return f"{SEPARATOR}Message-ID: <{own}@club>\nIn-Reply-To: <{answered}@club>\n\n{body}\n"
 
 
-def drain(name, posts):
+def drain(name, posts, options=()):
     mailbox, folder = Path(name), Path(f"{name}-issues")
     mailbox.write_text("".join(posts))
     started = time.monotonic()
-    subprocess.run(
-        [os.environ["PROGRAM"], mailbox, folder], check=True, stdout=subprocess.DEVNULL, timeout=120
-    )
+    command = [os.environ["PROGRAM"], mailbox, folder, *options]
+    subprocess.run(command, check=True, stdout=subprocess.DEVNULL, timeout=120)
     print(f"{name}: {time.monotonic() - started:.1f} s")
     published = sum(path.read_bytes().count(b"\nMessage-ID:") for path in folder.glob("issue-*"))
     assert published == len(posts) and mailbox.stat().st_size == 0
+    assert [path.name for path in folder.glob(".*")] == [".state"]
 
 
 COUNT = 100_000
@@ -31,3 +31,7 @@ drain("one-circle", [post(number, (number + 1) % COUNT) for number in range(COUN
 drain("one-id", [post(0, 0)] * COUNT)
 drain("attachment", [post(0, 1, ("F" * 76 + "\n") * 600_000)])
 drain("long-lines", [post(0, 1, f"x{piece * 500_000}\n") for piece in PIECES])
+
+SENDING = ["--mailer", "true", "--from", "digest@club", "--to", "members@club"]
+drain("many-sent", [post(number, number) for number in range(COUNT)], SENDING)
+drain("attachment-sent", [post(0, 1, ("F" * 76 + "\n") * 600_000)], SENDING)
