@@ -130,6 +130,17 @@ pub fn Archive.stage(edit self, kind: Kind, contents: [u8], id_line: Text? = non
     }
   }
 
+  // So has its copy, if it's to be sent, and only then.
+  claim if id_line is some(line) {
+    if succeeds {
+      any io.save(path, saved, is_durable) returned _ {
+        path == copy_path(@folder, result.number) and saved == line.bytes + contents and is_durable
+      }
+    }
+  } else {
+    io.save.calls.size <= 1
+  }
+
   item = Item { kind, number: @next_number(kind) }
   io.save(@staged_path(item), contents)
   if id_line is some(line) {
@@ -212,11 +223,32 @@ pub fn peek_unsent(folder: Path) -> List<Int> {
 }
 
 fn list_unsent(folder: Path, state: State) -> List<Int> {
+  claim if succeeds {
+    result.is_sorted() and every number in result { number <= state.committed.issue }
+  }
+
   copies_among(io.list_names(folder)).filter(number => number <= state.committed.issue).sorted()
 }
 
 // Writes `header` and then an unsent issue's copy to a hidden file, and returns its path.
 pub fn Archive.write_message(self, number: Int, header: Str) -> Path {
+  // The path is only returned once a new file there has the whole message, and nothing else.
+  claim never uses files except [
+    files.read,
+    Archive.remove_message,
+    io.create_new,
+    io.File.add,
+    io.File.sync,
+  ]
+  claim io.create_new.calls.size <= 1, io.File.add.calls.size <= 1
+  claim if succeeds {
+    last io.read(from, _) returned issue
+      and from == copy_path(@folder, number)
+      and io.create_new(result, _) returned _
+      and (any io.File.add(_, written) returned _ { written == header.bytes + issue })
+      and after io.File.add returned _ { io.File.sync returned _ }
+  }
+
   message = concat([header, io.read(copy_path(@folder, number))])
 
   // A killed run's mailer may still be reading the last one, so that's never written over.
@@ -232,6 +264,17 @@ pub fn Archive.remove_message(self) { io.remove(@message_path()) }
 // Records that an issue has been sent or skipped, which takes no room on the disk. The message goes
 // first, so that it never outlasts the copy.
 pub fn Archive.settle(self, number: Int) {
+  // It removes this issue's copy for good, and no other file but the message.
+  claim never uses files except [io.remove]
+  claim before io.remove(removed, _) {
+    removed == @message_path() or removed == copy_path(@folder, number)
+  }
+
+  claim if succeeds {
+    io.remove(@message_path(), true) returned _
+      and io.remove(copy_path(@folder, number), true) returned _
+  }
+
   @remove_message()
   io.remove(copy_path(@folder, number))
 }

@@ -79,6 +79,16 @@ pub fn run(
     rules.may_abandon and last Removal.next_step returned :conflict
   }
 
+  // Nothing is sent or skipped until the run has finished with the mailbox, and unlocked it.
+  claim never uses Mailer.hand_over except [sending.send]
+  claim never uses Archive.settle except [sending.send, sending.skip]
+  claim before sending.send(_, _) {
+    rules.mailer is not none and mailbox.with_locks returned _ and sending.skip returned _
+  }
+
+  claim before sending.skip(_, skips) { skips == rules.skips and mailbox.with_locks returned _ }
+  claim if succeeds and rules.mailer is not none { sending.send returned _ }
+
   // A run that succeeds has looked at the mailbox, and finished what it began.
   claim if succeeds {
     begin returned _ and after begin returned _ { finish returned _ }
@@ -370,7 +380,7 @@ spec fn are_files_for(
 // There's a file for each delivery, with exactly its bytes.
 spec fn are_set_aside(files: [Staged], incomplete: [Delivery]) -> Bool {
   files.size == incomplete.size and every at, file in files {
-    file.item.kind == :incomplete and file.contents == incomplete[at].bytes
+    file.item.kind == :incomplete and file.contents == incomplete[at].bytes and not file.is_to_send
   }
 }
 

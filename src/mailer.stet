@@ -33,6 +33,16 @@ pub fn Mailer.address_lines(self) -> Text {
 // The mailer reads the file itself. A pipe would end early if this program were killed, and a
 // mailer that outlived it would send that part.
 pub fn Mailer.hand_over(self, message: Path) {
+  // It's started once, with the file for its input, and has taken the message just if it exits
+  // with 0.
+  claim never uses files except [exec.run]
+  claim exec.run.calls.size <= 1
+  claim before exec.run(_, start, timeout) {
+    timeout == @wait and start.input is :file(path, :read) and path == message
+  }
+
+  claim succeeds == (last exec.run returned ended and ended.status == :exited(0))
+
   // A mailer that's stopped takes its helpers along. One that exits by itself may leave a process
   // to deliver the message, which has to run on.
   start = exec.Start {
