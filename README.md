@@ -1,6 +1,6 @@
 # digest
 
-Drains a mailing list's mailbox file into numbered digest issues, on Linux. It locks the mailbox, groups replies into conversations, publishes each issue that's due with a contents list, and removes those posts. Run it from cron as often as you like. After a crash, just run it again.
+Drains a mailing list's mailbox file into numbered digest issues, on Linux. It locks the mailbox, groups replies into conversations, publishes each issue that's due with a contents list, and removes those posts. It can also send the issues to the members. Run it from cron as often as you like. After a crash, just run it again.
 
 ## Try it
 Build it with `stet build`, which writes tmp/main.
@@ -33,7 +33,7 @@ set aside incomplete-0001.mbox (it ends in its body)
 published issue-0001.eml (2 posts)
 0 posts waiting
 ```
-tmp/issues/issue-0001.eml is a MIME digest, ready for a mailer to address and send. It has each post in full, after this list:
+tmp/issues/issue-0001.eml is a MIME digest with no addresses. It has each post in full, after this list:
 ```text
 Observing reports, issue 1
 2 posts in 1 conversation
@@ -50,11 +50,27 @@ Observing reports, issue 1
 | `--wait TIME` | 30s | How long to wait for the folder's lock, and then for the mailbox's |
 | `--no-dot-lock` | | Don't use .lock files, as when you can't write in the mailbox's folder |
 | `--abandon` | | See "Crashes" |
+| `--mailer PROGRAM`, `--from ADDRESS`, `--to ADDRESS` | | Together, they turn sending on |
+| `--reply-to ADDRESS` | | Where replies to a sent issue go |
+| `--send-wait TIME` | 5m | How long the mailer may take over each issue |
+| `--skip N` | | Give up sending issue N |
 
-It exits with 0 on success, 75 if a lock stayed busy, 2 for a wrong option and 1 for any other failure. Published files may be moved out of FOLDER at any time. Leave its hidden files, which keep the numbering and the recovery. The folder's files follow the umask, even if the mailbox is private.
+It exits with 0 on success, 75 if a lock stayed busy or the mailer didn't take an issue, 2 for a wrong option and 1 for any other failure. Published files may be moved out of FOLDER at any time, sent or not. Leave its hidden files, which keep the numbering, the recovery and the unsent issues. The folder's files follow the umask, even if the mailbox is private.
 
 ## What goes in an issue
 An issue is due when the waiting mail would fill one, or when a post has waited for `--max-age`. Conversations go in the order that they began, until the next doesn't fit. Only a conversation that's too large for any issue is split. A post that's too large gets an issue of its own.
+
+## Sending
+```sh
+tmp/main tmp/club tmp/issues --mailer /usr/sbin/sendmail --from digest@example.org --to members@example.org
+```
+An issue that's made with sending on is *unsent* until the mailer takes it, and the folder keeps a hidden copy until then. Nothing else is ever sent. PROGRAM is a path, or a name on PATH. An address is printable ASCII with text on both sides of one `@`. It has no space and none of `,;<>()"\`, and doesn't begin with `-`.
+
+Once it has unlocked the mailbox, a run with sending on hands over each unsent issue, lowest number first, and reports it as `sent issue-0043.eml`. A run that has already failed sends nothing. It starts `PROGRAM -i -f FROM -- TO`, with no shell. The input is the lines `From`, `To`, `Reply-To` if given and `Message-ID`, and then the issue as it was published. The addresses are this run's, and the Message-ID is the same on every try. The mailer's standard output is dropped, and its standard error is passed on. Other runs wait for the folder meanwhile, up to `--wait`.
+
+The mailer has taken an issue if it exits with 0. If it ends another way, can't be started or outlasts `--send-wait`, the run says why, sends no more and exits with 75. The next run with sending on tries again, and new issues are still published. While any are unsent, a run's last line counts them, even with sending off.
+
+If an issue is always refused, run once with `--skip N`, with sending on or off. Its published file stays. If N isn't unsent, the run changes nothing and exits with 1.
 
 ## Incomplete deliveries
 A complete delivery has a `From ` line, a header, a blank line, a body and a closing blank line. Its body is as long as any Content-Length says, as it's stored or as it was sent with CR LF, and a multipart has its closing boundary. Anything else is moved, byte for byte, to `incomplete-NNNN.mbox`. The next message is still found if it begins in the middle of the broken line, so long as its `From ` line has a date. "Limits" lists the rare cuts that are misread.
@@ -65,6 +81,8 @@ Mailers have to take at least one of the three locks that the program takes: fcn
 Don't edit the mailbox in between. If the next run finds that someone has, it leaves the mailbox alone and fails. To go on, delete from the mailbox the posts that are already in issues, and run once with `--abandon`. That saves the posts that were to stay as `rescued-NNNN.mbox`. Append any that the mailbox has lost.
 
 ## Limits
+**An issue can be sent twice.** If a kill, a power cut or a disk failure comes while an issue is being handed over, it's unknown whether the mailer took it, so it's sent again with the same Message-ID. So is one that a mailer had queued before it failed or was stopped.
+
 **Cuts that are misread.** A mailbox doesn't record whether a delivery finished, and these look just like their opposites.
 - Plain text that's cut at a paragraph break, or just after one where it reads like the start of `From `, looks whole, and is published up to the break.
 - A delivery that's cut just after the `>` at the start of a line makes the next `From ` line look quoted. The two are published as one post, or set aside as one if a Content-Length or a boundary shows the cut. So it is with any cut in mid-line, if the next `From ` line has no date.
@@ -99,7 +117,9 @@ The proofs cover every input. They don't show that a run ends, or that it never 
 | **Publishing.** Files are saved durably before they're committed. Only a committed file is given its name, and never over another file. One is discarded only if it's uncommitted, or is a second name for the published file. A new file's number is above every one in the state that the run loaded. | That every committed file is found and given the right name, that the saved state reads back, and that numbers go on from the files in the folder. |
 | **Removal.** Whatever the mailbox holds, a run decides to overwrite only its old contents and the run's own writes, and to drop only zeros. If those are intact, it goes on, and keeps what has been appended. The mailbox is overwritten or cut only as decided, and only after publishing has succeeded. A step is recorded as done only once it's synced. A removal is given up only with `--abandon`, and only if the mailbox isn't as a crash could have left it. | What a crash or a power cut can leave on the disk, and what `--abandon` rescues. |
 | **Locks.** A run gets the mailbox only after it has taken the flock and fcntl locks, and its dot locks if it uses them. | What the dot locks are named and which are stale, that it holds the locks to the end, and that they keep mailers out. test/mailers.py races the built program against mailers of each kind, and kills it at random. |
+| **What's to be sent.** An issue is committed along with a durable copy if sending is on. No other file is given a copy. Publishing discards a copy only if its issue is uncommitted. | That the copies are found again, that an uncommitted one is always discarded, and that Message-IDs differ. |
+| **Sending.** A run sends only after it has finished with the mailbox and released it. It hands over the unsent issues that it finds, lowest first, and leaves none out unless one fails or it's told to stop. The mailer's input is a file that already has the address lines and the whole copy. A run removes an unsent issue's copy only if the mailer exited with 0 or `--skip` names it, and in the first case it always tries to. | That runs add up to sending each issue once, which simulations try with kills, power cuts, disk failures and overlapping runs. Which addresses are allowed, the header lines, the mailer's arguments, stopping it, refusing a skip, and the output. test/sending.py runs real mailers. |
 
 Reading the mailbox file is only tested, so these rules are about the bytes that were read. A run that failed would keep most of these rules too, so it's the tests that show that runs succeed.
 
-The mailbox is held in memory, a few times over. test/large.py drains 100,000 posts (50 MB) in about a second and 200 MB.
+The mailbox is held in memory, a few times over. test/large.py drains 100,000 posts (50 MB) in about a second and 200 MB. Publishing and sending them, as 750 issues, takes about 6 seconds with a mailer that does nothing.
