@@ -122,4 +122,4 @@ The proofs cover every input. They don't show that a run ends, or that it never 
 
 Reading the mailbox file is only tested, so these rules are about the bytes that were read. A run that failed would keep most of these rules too, so it's the tests that show that runs succeed.
 
-The mailbox is held in memory, a few times over. test/large.py drains 100,000 posts (50 MB) in about a second and 200 MB. Publishing and sending them, as 750 issues, takes about 6 seconds with a mailer that does nothing.
+The mailbox is held in memory, a few times over. test/large.py drains 100,000 posts (50 MB) in about a second and 200 MB. Publishing and sending them, as some 700 issues, takes about 6 seconds with a mailer that does nothing.

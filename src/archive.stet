@@ -8,6 +8,7 @@
 // is unsent for just as long as that copy is there, whatever becomes of the published file.
 import bytes { Bytes }
 import io
+import tasks
 import ./removal { Removal }
 
 const staged_prefix = ".staged-"
@@ -212,8 +213,10 @@ pub fn Archive.publish(self, on_published: fn(Item)) {
   }
 }
 
-// Returns the numbers of the unsent issues, lowest first.
-pub fn Archive.unsent(self) -> List<Int> { list_unsent(@folder, @state) }
+// Returns the numbers of the unsent issues, lowest first, even in a run that has been told to stop.
+pub fn Archive.unsent(self) -> List<Int> {
+  tasks.uncanceled(forever, () => list_unsent(@folder, @state))
+}
 
 // Does the same without making, locking or changing the folder.
 pub fn peek_unsent(folder: Path) -> List<Int> {
@@ -259,7 +262,12 @@ pub fn Archive.write_message(self, number: Int, header: Str) -> Path {
   @message_path()
 }
 
-pub fn Archive.remove_message(self) { io.remove(@message_path()) }
+pub fn Archive.remove_message(self) {
+  claim never uses files except [io.remove]
+  claim before io.remove(removed, _) { removed == @message_path() }
+
+  io.remove(@message_path())
+}
 
 // Records that an issue has been sent or skipped, which takes no room on the disk. The message goes
 // first, so that it never outlasts the copy.

@@ -1,6 +1,5 @@
 // One run: finish what an earlier run left undone, publish what's due, and then send it.
 import io
-import tasks
 import zone
 import ./archive { Archive, Pending, Staged }
 import ./conversations { Entry }
@@ -106,11 +105,11 @@ pub fn run(
   if has_skips { sending.check_skips(rules.skips, archive.unsent()) }
 
   drain_and_send(location, name, rules, wait, edit archive, edit report) catch e {
-    count_unsent(archive, edit report) catch _ {}  // The first failure is the one to report.
+    report.unsent = archive.unsent().size catch _ { 0 }  // The first failure is the one to report.
     fail e
   }
 
-  count_unsent(archive, edit report)
+  report.unsent = archive.unsent().size
 }
 
 fn drain_and_send(
@@ -132,10 +131,6 @@ fn drain_and_send(
 
   sending.skip(archive, rules.skips, edit report.skipped)
   if rules.mailer is some(mailer) { sending.send(archive, mailer, edit report.sent) }
-}
-
-fn count_unsent(archive: Archive, edit report: Report) {
-  report.unsent = tasks.uncanceled(forever, () => archive.unsent().size)
 }
 
 fn recover(locked: Mailbox, name: Str, rules: Rules, edit archive: Archive, edit report: Report) {

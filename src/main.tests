@@ -684,7 +684,7 @@ fn expect_sent(numbers: [Int], repeats: Int) {
   tried.dedup()
   expect tried == numbers
   expect_whole_issues()
-  expect hidden_files().all(name => name.contains(".state"))
+  expect hidden_files() == [".state"]
 }
 
 test "whatever fails, each issue is sent whole and in order, and at most one is repeated"
@@ -760,6 +760,18 @@ test "a run that's told to stop lets its mailer finish, and starts no other" wit
     expect process.stdout() == "0 posts waiting\nsent issue-0042.eml\n1 issue unsent\n"
     expect run_command("mbox out {with_sendmail}").exit_code == 0
     expect_sent([42, 43], repeats: 0)
+  })
+}
+
+test "a run that's told to stop before it's done with the mailbox sends nothing" with scenarios {
+  with_busy_mailbox(() => {
+    scenarios.set_disk_fault(:slow(100ms))
+    process = scenarios.start_command("{command} {with_sendmail}")
+    while read_file("out/issue-0001.eml") is none { scenarios.wait(50ms) }
+    process.signal(:term)
+    expect process.wait_for_exit(1m) == 143
+    expect process.stdout().ends_with("1 post waiting\n1 issue unsent\n") and process.stderr() == ""
+    expect handed_over().is_empty()
   })
 }
 
