@@ -1,7 +1,7 @@
 # Notes
 
 ## Open questions
-- **Should another run be able to publish while a mailer is running?** A run keeps the folder's lock while it sends, so that no two send at once. Another waits for `--wait` and then exits with 75, and its mail stays in the mailbox for the next.
+- **Should an urgent post go out alone, even if it's part of a waiting conversation?** The ticket keeps other posts out of the urgent issues, but rules 2 and 6 have to hold too. So an urgent post takes along its whole conversation if that fits in an issue, and otherwise just the waiting posts that it answers, directly or through others. Sending it alone would mean relaxing those two rules.
 
 ## Rules that must always hold
 1. Every complete message appears in exactly one issue, even across a crash or a power cut. README.md, "Limits", has the exceptions to this and to rule 3.
@@ -15,6 +15,9 @@
 9. The mailer never takes part of an issue for the whole, even if the run is killed.
 10. Mail can be delivered to the mailbox while the mailer runs, even by that mailer, and none is lost.
 11. Only an issue that was made with sending on is ever sent, and no hidden copy of it remains once it's sent or skipped.
+12. After a run that succeeds, no urgent post that it found is left waiting.
+13. Urgent posts go ahead of the other mail, and share their issues only with the posts that rules 2 and 6 call for.
+14. `--urgent` changes nothing in a run that finds no urgent post.
 
 ## Other rules
 - A post answers every ID in its In-Reply-To and References, compared exactly. An address in angle brackets there counts as an ID. Subjects don't link posts.
@@ -23,6 +26,8 @@
 - Quoted `From ` lines just above a message's header are passed over, and published with it.
 - Two deliveries of one message are two posts, and a reply follows both.
 - A post's age comes from its `From ` line, in local time unless that names a zone. With no valid time, or one over 26 hours ahead, it's due at once.
+- Only the first address of a post's first `From:` field can make it urgent. An address whose `<` is never closed doesn't count.
+- The mail that's left after the urgent issues is grouped, ordered and measured as if it were all that the mailbox held.
 - In an issue, a line that begins with `>From `, or with more `>`, loses one `>` (mboxrd). Posts keep all their header fields.
 - The contents list shortens a subject or a name to 300 bytes.
 - Numbers go on from the highest that was ever used or is in the folder, so a file named issue-0041.eml makes the next issue 42. A run that would need a number above 2^63 - 1 fails, and removes nothing.
@@ -35,6 +40,6 @@
 - What's sent is the issue as it was published, even if its file has been edited since.
 - A mailer that outlasts `--send-wait` gets SIGTERM, and a second later SIGKILL, with all that it started. It hasn't taken the issue, even if it then exits with 0. What a mailer leaves running when it exits by itself is left alone.
 - The mailer has no terminal, so it can't ask for a password.
-- `--skip` may be repeated. Any other option that's repeated, even `--to`, has its last value.
+- `--skip` and `--urgent` may be repeated. Any other option that's repeated, even `--to`, has its last value.
 - A run that fails before it's done with the mailbox skips nothing, so the same command can be tried again.
 - A run that fails still counts the unsent issues, unless it never opened the folder or its `--skip` was refused.
