@@ -108,3 +108,48 @@ test "a header is read after the From line of an earlier delivery" {
   found = read(0, bytes, zone.Zone.new_utc())
   expect found.id == "1@club" and found.subject == "Saturn"
 }
+
+fn is_from_club(header: Str) -> Bool {
+  bytes = "From desk@club Tue Jan  5 21:30:00 2027\n{header}\n\nFrom: desk@club\n\n"
+  read(0, bytes, zone.Zone.new_utc()).is_from(["alerts@club", "Desk@club"])
+}
+
+test "a post is from the first address in its first From field, in any ASCII case" {
+  expect is_from_club(
+    each(
+      "From: desk@club",
+      "FROM: The Club <DESK@Club>",
+      "From: alerts@club (Aurora watch)",
+      "From: Club, The\n <desk@club>",
+      "From: =?utf-8?q?Zo=C3=AB?= <desk@club>",
+      "From: desk@club\r\nSubject: Off\r",
+      "From: desk@club, eve@club",
+      "From: desk@club\nFrom: eve@club",
+    )
+  )
+}
+
+test "a name, a comment, a later address or another line doesn't say who a post is from" {
+  expect not is_from_club(
+    each(
+      "Subject: No From field",
+      "From:",
+      "From: olddesk@club",
+      "From: desk@club.org",
+      "From: des\u{212A}@club",  // Unicode's lower case of the Kelvin sign is k.
+      "From: \"desk@club\" <eve@club>",
+      "From: \"<desk@club>\" <eve@club>",
+      "From: desk@club <eve@club>",
+      "From: desk@club <eve@club",
+      "From: desk@club <>",
+      "From: Club <desk@club",
+      "From: =?utf-8?q?=3Cdesk=40club=3E?=",
+      "From: eve@club (desk@club)",
+      "From: eve@club, desk@club",
+      "From: eve@club\nFrom: desk@club",
+      "From:\nFrom: desk@club",
+      "Sender: desk@club\nReply-To: desk@club\nResent-From: desk@club",
+      ">From desk@club Tue Jan  5 21:29:00 2027\nSubject: Forwarded",
+    )
+  )
+}
