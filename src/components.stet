@@ -1,6 +1,6 @@
-// Finds the strongly connected components of a graph, by Gabow's path-based search. The graph
-// library gives the same answers, but claims nothing about them, and the reading order rests on
-// them.
+// Finds the strongly connected components of a graph, by Gabow's path-based search, and what its
+// nodes can reach. The graph library gives the same answers, but claims nothing about them, and the
+// reading order rests on them.
 
 // Returns the number of each node's component, given the nodes that each leads to. They're numbered
 // as they're finished by a depth-first search, which takes the nodes and their edges in order.
@@ -29,6 +29,19 @@ pub fn number(edges: [List<Size>]) -> List<Size> {
     :done(component) => component
     else => panic("the search finishes every node")
   })
+}
+
+// Returns, for each node, whether it's one of `starts` or there's a path to it from one.
+pub fn reached_from(edges: [List<Size>], starts: [Size]) -> List<Bool> {
+  var is_reached = List.filled(edges.size, false), to_visit = copy starts
+  while to_visit.pop() is some(node) {
+    if not is_reached[node] {
+      is_reached[node] = true
+      to_visit.extend(edges[node])
+    }
+  }
+
+  is_reached
 }
 
 type Mark = unseen | open(at: Size) | done(component: Size)

@@ -39,6 +39,14 @@ pub fn number(posts: [Post], tie: Tie) -> List<Size> {
   numbers
 }
 
+// Returns, for each post, whether it's at one of `starts`, or one of those answers it, directly or
+// through others.
+pub fn with_answered(posts: [Post], starts: [Size]) -> List<Bool> {
+  var is_reached = components.reached_from(link(posts, :answer), starts)
+  is_reached.truncate(posts.size)
+  is_reached
+}
+
 // Returns a graph whose first nodes are the posts, and whose others are message IDs. Each tie goes
 // by way of an ID, which keeps the graph small when many posts have the same one.
 fn link(posts: [Post], tie: Tie) -> List<List<Size>> {
