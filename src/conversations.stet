@@ -6,7 +6,7 @@ import ./post { Post }
 pub data Entry { post: Post, conversation: Size, rank: Size }
 
 // Returns the posts a conversation at a time, starting with the one whose first post came first.
-pub fn arrange(posts: [Post]) -> List<Entry> {
+pub fn arrange(take posts: List<Post>) -> List<Entry> {
   // No post is lost or repeated.
   claim is_permutation(result.map(entry => entry.post), posts)
 

@@ -110,6 +110,16 @@ fn breaks(entries: [Entry], max_size: ByteCount) -> List<Size> {
   claim is_ascending(result)
   claim every at: Size { result.has(at) == may_end_at(entries, at, max_size) }
 
+  sizes = conversation_sizes(entries)
+  breaks_between_replies(entries).filter(at => {
+    if at == entries.size { return true }
+    conversation = entries[at].conversation
+    conversation != entries[at - 1].conversation or sizes[conversation] > max_size
+  })
+}
+
+// Returns the bytes of mail in each conversation.
+pub fn conversation_sizes(entries: [Entry]) -> Map<Size, Int> {
   var sizes = Map<Size, Int>()
   for at, entry in entries {
     invariant every conversation: Size {
@@ -119,11 +129,7 @@ fn breaks(entries: [Entry], max_size: ByteCount) -> List<Size> {
     sizes.get_or_insert(entry.conversation, 0) += entry.post.bytes.size
   }
 
-  breaks_between_replies(entries).filter(at => {
-    if at == entries.size { return true }
-    conversation = entries[at].conversation
-    conversation != entries[at - 1].conversation or sizes[conversation] > max_size
-  })
+  sizes
 }
 
 // Returns each place where no post before it answers a post after it.

@@ -6,7 +6,16 @@ const padding: [u8; 1000] = ['x'; 1000]
 // With so few IDs, generated posts often share one, or answer each other in a circle.
 pub type Id = a | b | c | d | e | f
 
-pub data Sketch { id: Id?, answers: List<Id> = [], size: SketchSize = 10, hours_old: i8? = 0 }
+pub const urgent_address = "notices@club"
+
+pub data Sketch {
+  id: Id?,
+  answers: List<Id> = [],
+  size: SketchSize = 10,
+  hours_old: i8? = 0,
+  is_urgent: Bool = false,
+}
+
 pub type SketchSize = Int where 1 <= it <= 100
 
 pub fn sample_now() -> Moment { Moment.from_seconds(1_800_000_000) }
@@ -20,6 +29,7 @@ pub fn posts_of(sketches: [Sketch]) -> List<Post> {
       arrival: sketch.hours_old.map(hours => sample_now() - 1h * Int(hours)),
       id: sketch.id.map(id => copy id.name),
       answered_ids: sketch.answers.map(id => copy id.name),
+      address: if sketch.is_urgent { urgent_address } else { "ann@club" },
     }
   })
 }
