@@ -12,12 +12,14 @@ import ./post { Post }
 import ./removal { Removal, is_image }
 import ./sending
 import ./separator
+import ./urgent { Queue }
 
 // `may_abandon` lets the run give up an earlier removal that can't be finished. Sending is on
 // if there's a `mailer`, and `skips` are the numbers of the issues to give up sending.
 pub data Rules {
   title: Text,
   policy: plan.Policy,
+  urgent_addresses: List<Text>,
   local_zone: zone.Zone,
   may_abandon: Bool,
   mailer: Mailer?,
@@ -168,15 +170,18 @@ fn begin(
   proved require archive.is_idle()
 
   // The plan is made, by the run's rules, from each complete delivery in the mailbox, once.
-  claim Mailbox.read.calls.size <= 1, deliveries.split.calls.size <= 1, plan.make.calls.size <= 1
-  claim before plan.make(entries, policy, now) {
+  claim Mailbox.read.calls.size <= 1, deliveries.split.calls.size <= 1
+  claim Queue.make_plan.calls.size <= 1
+  claim before Queue.make_plan(queue, policy, now) {
     policy == rules.policy
       and Clock.now returned now
       and last Mailbox.read returned contents
       and last deliveries.split(contents) returned found
-      and last conversations.arrange(posts) returned arranged
+      and last urgent.divide(posts, addresses, max_size) returned divided
       and posts.map(post => post.bytes) == bytes_of_complete(found)
-      and entries == arranged
+      and addresses == rules.urgent_addresses
+      and max_size == policy.max_size
+      and queue == divided
   }
 
   // What's committed is each incomplete delivery and then each planned issue, and the removal of
@@ -184,7 +189,7 @@ fn begin(
   claim before Archive.commit(committing, pending) {
     last Mailbox.read returned contents
       and last deliveries.split returned found
-      and last plan.make returned planned
+      and last Queue.make_plan returned planned
       and last Clock.now returned now
       and are_files_for(committing.staged, incomplete_in(found), planned.issues, rules, now)
       and pending is some(saved)
@@ -199,7 +204,7 @@ fn begin(
   claim Archive.commit.calls.size <= 1
   claim if succeeds {
     last deliveries.split returned found
-      and last plan.make returned planned
+      and last Queue.make_plan returned planned
       and (Archive.commit returned _
         or (incomplete_in(found).size == 0 and planned.issues.size == 0))
   }
@@ -214,8 +219,9 @@ fn begin(
 
   stage_incomplete(found, edit archive, edit report)
   now = Clock.now()
-  entries = conversations.arrange(read_posts(found, rules.local_zone))
-  planned = plan.make(entries, rules.policy, now)
+  posts = read_posts(found, rules.local_zone)
+  queue = urgent.divide(posts, rules.urgent_addresses, rules.policy.max_size)
+  planned = queue.make_plan(rules.policy, now)
   stage_issues(planned.issues, rules, now, edit archive, edit report)
 
   if planned.waiting.size < found.size {

@@ -32,6 +32,7 @@ data Options {
   title: Text = "Digest",  // what the issues are called
   max_size: Text = "64K",  // the mail that fills an issue
   max_age: Span = 24h,     // how long a post may wait; 0s publishes everything
+  urgent: List<Address>,   // publish the posts from this address at once
   wait: Span = 30s,        // how long to wait for a lock
   no_dot_lock: Bool,       // don't use MAILBOX.lock, if every mailer takes an fcntl or flock lock
   abandon: Bool,           // give up an interrupted run that can't be finished (see README.md)
@@ -47,6 +48,7 @@ Options is cli.Cli {
   mailbox as "MAILBOX",
   folder as "FOLDER",
   max_size as "--max-size SIZE",
+  urgent as "--urgent ADDRESS",
   mailer as "--mailer PROGRAM",
   from as "--from ADDRESS",
   to as "--to ADDRESS",
@@ -72,6 +74,7 @@ fn run(options: Options) -> u8 {
   rules = digest.Rules {
     title: options.title,
     policy,
+    urgent_addresses: options.urgent,
     local_zone,
     may_abandon: options.abandon,
     mailer,

@@ -830,3 +830,139 @@ test "any series of runs prints and sends what a queue of numbers would" (runs: 
     expect_whole_issues()
   })
 }
+
+// ## Urgent posts
+
+const with_urgent = "--urgent notices@example.org"
+const never_overdue = "--max-age 876000h"
+
+// Returns a post as the ticket's cases write them.
+fn club_post(sender: Str, fields: Str, body: Str) -> Text {
+  "From {sender} Sun Jan  5 22:10:00 2020\n{fields}\n\n{body}\n\n"
+}
+
+fn notice(id: Int, subject: Str = "Tonight is off", body: Str = "Cloud is coming in.") -> Text {
+  fields = "From: Club <notices@example.org>\nSubject: {subject}\nMessage-ID: <{id}@example.org>"
+  club_post("notices@example.org", fields, body)
+}
+
+test "a notice is published at once, and the other posts wait unchanged" with scenarios {
+  (question, reply) = (old_post(1), old_post(2, "In-Reply-To: <1@example.org>\n"))
+  with_mailbox(question + notice(3) + reply, () => {
+    expect run_command("mbox out {never_overdue} {each("", "--urgent other@example.org")}")
+      == CommandResult { stdout: "3 posts waiting\n" }
+    expect run_command("mbox out {never_overdue} {with_urgent}")
+      == CommandResult { stdout: "published issue-0001.eml (1 post)\n2 posts waiting\n" }
+    expect issues() == [["Tonight is off"]] and read_file("mbox") == question + reply
+    expect run_command("mbox out {with_urgent}")
+      == CommandResult { stdout: "published issue-0002.eml (2 posts)\n0 posts waiting\n" }
+  })
+}
+
+test "a notice goes ahead of overdue posts, in an issue of its own" with scenarios {
+  with_mailbox(old_conversation() + notice(3), () => {
+    expect run_command("mbox out {with_urgent}").stdout
+      == "published issue-0001.eml (1 post)\npublished issue-0002.eml (2 posts)\n0 posts waiting\n"
+    expect issues() == [["Tonight is off"], ["Saturn", "Saturn"]]
+  })
+}
+
+test "only the address in the From field makes a post urgent" with scenarios {
+  posts = [
+    ("eve@example.org", "From: \"notices@example.org\" <eve@example.org>\nSubject: Mars"),
+    ("notices@example.org", "From: Cy <cy@example.org>\nSubject: M42"),
+    ("bounce@example.org", "From: Club <NOTICES@Example.ORG>\nSubject: Tonight is off"),
+    ("oldnotices@example.org", "From: oldnotices@example.org\nSubject: M31"),
+    ("notices@example.org", "Subject: Venus"),
+    ("bounce@example.org", "From: alerts@example.org (Aurora watch)\nSubject: Aurora"),
+  ]
+  with_mailbox(posts.map(((sender, fields)) => club_post(sender, fields, "Look.")).join(""), () => {
+    expect run_command("mbox out {never_overdue} {with_urgent} --urgent Alerts@example.org")
+      == CommandResult { stdout: "published issue-0001.eml (2 posts)\n4 posts waiting\n" }
+    expect issues() == [["Tonight is off", "Aurora"]]
+  })
+}
+
+test "notices that overflow an issue go on in the next, which isn't filled up" with scenarios {
+  later = notice(4, "The gate is shut", "Park in the lane.")
+    + notice(5, "Friday instead", "Bring a red torch.")
+  with_mailbox(old_post(1) + notice(3) + later, () => {
+    expect run_command("mbox out {never_overdue} --max-size 400 {with_urgent}").stdout
+      == "published issue-0001.eml (2 posts)\npublished issue-0002.eml (1 post)\n1 post waiting\n"
+    expect issues() == [["Tonight is off", "The gate is shut"], ["Friday instead"]]
+  })
+}
+
+test "an incomplete notice is set aside" with scenarios {
+  half = copy notice(3).trim_suffix("ng in.\n\n")
+  with_mailbox(old_post(1) + half, () => {
+    expect run_command("mbox out {never_overdue} {with_urgent}") == CommandResult {
+      stdout: "set aside incomplete-0001.mbox (it ends in its body)\n1 post waiting\n",
+    }
+
+    expect set_aside() == [half]
+  })
+}
+
+test "an urgent issue is numbered and sent like any other" with scenarios {
+  with_mailbox(old_post(1) + notice(3), () => {
+    write_file("out/issue-0041.eml", "Subject: Digest, issue 41\n\nA back issue.\n")
+    expect run_command("mbox out {never_overdue} {with_urgent} --mailer true {addresses}")
+      == CommandResult {
+        stdout: "published issue-0042.eml (1 post)\n1 post waiting\nsent issue-0042.eml\n",
+      }
+
+    expect_sent([42], repeats: 0)
+  })
+}
+
+test "a wrong urgent address is named, and changes nothing" with scenarios {
+  option = each(
+    "--urgent notices",
+    "--urgent",
+    "--urgent ''",
+    "--urgent=-a@b",
+    "--urgent a@b,c@d",
+    "--urgent 'Club <a@b>'",
+    "--urgent notices {with_urgent}",
+    "{with_urgent} --urgent notices",
+  )
+  with_mailbox(old_post(1), () => {
+    refused = run_command("mbox out {option}")
+    expect refused.exit_code == 2 and refused.stdout == "" and refused.stderr.contains("--urgent")
+    expect read_file("mbox") == old_post(1) and not main_host().run_function(() => io.exists("out"))
+  })
+}
+
+// A notice that answers the first of two waiting posts.
+fn with_urgent_reply(scene: fn()) {
+  fields = "From: notices@example.org\nSubject: off\nIn-Reply-To: <party@club>"
+  with_mailbox(mail("party") + mail("other") + club_post("a", fields, "Cloud."), scene)
+}
+
+test "whatever fails, a notice comes out once, after what it answers and ahead of the rest"
+    with scenarios {
+  set_time_limit(120s)
+  with_urgent_reply(() => {
+    _ = simulate(() => run_command("mbox out {with_urgent}"))
+    deliver(notice(3) + mail("late"))
+    expect run_command("mbox out {with_urgent}").stdout.ends_with("\n2 posts waiting\n")
+    scenarios.power_loss()
+    expect run_command("mbox out --max-age 0s").exit_code == 0
+
+    // The two notices share an issue if the first run committed nothing.
+    found = issues()
+    expect found == [["party", "off"], ["Tonight is off"], ["other", "late"]]
+      or found == [["party", "off", "Tonight is off"], ["other", "late"]]
+  })
+}
+
+test "runs that overlap publish and send a notice once" with scenarios {
+  with_urgent_reply(() => {
+    hurried = "mbox out {with_urgent} --wait 1h --mailer slow {addresses}"
+    results = simulate(only: [], () => tasks.map_index(3, _ => run_command(hurried)))
+    expect results.all(result => result.exit_code == 0)
+    expect issues() == [["party", "off"]]
+    expect_sent([1], repeats: 0)
+  })
+}
