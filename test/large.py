@@ -12,6 +12,10 @@ def post(own, answered, body="Clear skies.\n" * 30):
     return f"{SEPARATOR}Message-ID: <{own}@club>\nIn-Reply-To: <{answered}@club>\n\n{body}\n"
 
 
+def urgent(text):
+    return text.replace(SEPARATOR, f"{SEPARATOR}From: notices@club\n")
+
+
 def drain(name, posts, options=()):
     mailbox, folder = Path(name), Path(f"{name}-issues")
     mailbox.write_text("".join(posts))
@@ -35,3 +39,10 @@ drain("long-lines", [post(0, 1, f"x{piece * 500_000}\n") for piece in PIECES])
 SENDING = ["--mailer", "true", "--from", "digest@club", "--to", "members@club"]
 drain("many-sent", [post(number, number) for number in range(COUNT)], SENDING)
 drain("attachment-sent", [post(0, 1, ("F" * 76 + "\n") * 600_000)], SENDING)
+
+# Each post of the chain answers the next, so its first takes all the others along, and its last none.
+URGENT = ["--urgent", "notices@club"]
+chain = [post(number, number + 1) for number in range(COUNT)]
+drain("urgent-chain", [urgent(chain[0]), *chain[1:]], [*URGENT, "--max-age", "876000h"])
+drain("urgent-one-id", [urgent(post(0, 0))] * COUNT, [*URGENT, "--max-age", "876000h"])
+drain("one-urgent", [*chain[:-1], urgent(chain[-1])], URGENT)
