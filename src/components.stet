@@ -33,8 +33,25 @@ pub fn number(edges: [List<Size>]) -> List<Size> {
 
 // Returns, for each node, whether it's one of `starts` or there's a path to it from one.
 pub fn reached_from(edges: [List<Size>], starts: [Size]) -> List<Bool> {
+  proved require is_graph(edges), every start in starts { start < edges.size }
+  claim result.size == edges.size, is_closed(edges, result), every start in starts { result[start] }
+  claim every node, is_marked in result {
+    if is_marked { any_reaches(edges, starts, node) }
+  }
+
   var is_reached = List.filled(edges.size, false), to_visit = copy starts
   while to_visit.pop() is some(node) {
+    invariant is_reached.size == edges.size
+    invariant every next in to_visit { next < edges.size and any_reaches(edges, starts, next) }
+    invariant every start in starts { is_reached[start] or to_visit.has(start) }
+    invariant every done, is_marked in is_reached {
+      if is_marked {
+        any_reaches(edges, starts, done)
+          and every target in edges[done] { is_reached[target] or to_visit.has(target) }
+      }
+    }
+
+    proof reaches_neighbors(edges, node)
     if not is_reached[node] {
       is_reached[node] = true
       to_visit.extend(edges[node])
@@ -177,6 +194,10 @@ pub spec fn reaches(edges: [List<Size>], start: Int, end: Int) -> Bool {
   every is_inside: List<Bool> {
     if is_closed(edges, is_inside) and is_inside.get(start) == true { is_inside.get(end) == true }
   }
+}
+
+pub spec fn any_reaches(edges: [List<Size>], starts: [Size], end: Int) -> Bool {
+  any start in starts { reaches(edges, start, end) }
 }
 
 pub spec fn is_closed(edges: [List<Size>], is_inside: [Bool]) -> Bool {

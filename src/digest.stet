@@ -209,6 +209,13 @@ fn begin(
         or (incomplete_in(found).size == 0 and planned.issues.size == 0))
   }
 
+  // No urgent post goes on waiting.
+  claim if succeeds {
+    last Queue.make_plan returned planned and every entry in planned.waiting {
+      not urgent.is_urgent(entry.post, rules.urgent_addresses)
+    }
+  }
+
   contents = locked.read()
   found = deliveries.split(contents)
 
@@ -222,6 +229,8 @@ fn begin(
   posts = read_posts(found, rules.local_zone)
   queue = urgent.divide(posts, rules.urgent_addresses, rules.policy.max_size)
   planned = queue.make_plan(rules.policy, now)
+  prove queue.ahead.size + queue.behind.size == posts.size
+  prove planned.issues.size == 0 or planned.waiting.size < posts.size
   stage_issues(planned.issues, rules, now, edit archive, edit report)
 
   if planned.waiting.size < found.size {

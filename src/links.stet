@@ -42,7 +42,32 @@ pub fn number(posts: [Post], tie: Tie) -> List<Size> {
 // Returns, for each post, whether it's at one of `starts`, or one of those answers it, directly or
 // through others.
 pub fn with_answered(posts: [Post], starts: [Size]) -> List<Bool> {
-  var is_reached = components.reached_from(link(posts, :answer), starts)
+  proved require every start in starts { start < posts.size }
+  claim result.size == posts.size, every start in starts { result[start] }
+  claim every one, reply in posts {
+    every other in 0..posts.size {
+      if result[one] and answers(reply, posts[other]) { result[other] }
+    }
+  }
+
+  claim every at, post in posts {
+    if result[at] {
+      any start in starts { is_chained(posts, :answer, posts[start], post) }
+    }
+  }
+
+  edges = link(posts, :answer)
+  var is_reached = components.reached_from(edges, starts)
+  prove every one in 0..posts.size {
+    every other in 0..posts.size {
+      if components.reaches(edges, one, other) {
+        is_chained(posts, :answer, posts[one], posts[other])
+      }
+    }
+  } by {
+    paths_are_chains(posts, :answer, edges, one, other)
+  }
+
   is_reached.truncate(posts.size)
   is_reached
 }
@@ -164,7 +189,7 @@ pub spec fn is_chained(posts: [Post], tie: Tie, start: Post, end: Post) -> Bool 
   }
 }
 
-spec fn is_closed(posts: [Post], tie: Tie, inside: [Post]) -> Bool {
+pub spec fn is_closed(posts: [Post], tie: Tie, inside: [Post]) -> Bool {
   every one in posts {
     every other in posts {
       if inside.has(one) and is_tied(tie, one, other) { inside.has(other) }
@@ -210,6 +235,11 @@ spec fn has_just_the_ties(posts: [Post], tie: Tie, edges: [List<Size>]) -> Bool 
         every other in edges[node] { is_tied(tie, post, posts[other]) }
       }
   }
+}
+
+pub proof fn stays_inside(posts: [Post], tie: Tie, inside: [Post], start: Post, end: Post) {
+  require inside.size <= 1 << 48, is_closed(posts, tie, inside), inside.has(start)
+  claim if is_chained(posts, tie, start, end) { inside.has(end) }
 }
 
 proof fn paths_are_chains(posts: [Post], tie: Tie, edges: [List<Size>], start: Int, end: Int) {

@@ -120,6 +120,10 @@ fn breaks(entries: [Entry], max_size: ByteCount) -> List<Size> {
 
 // Returns the bytes of mail in each conversation.
 pub fn conversation_sizes(entries: [Entry]) -> Map<Size, Int> {
+  claim every conversation: Size {
+    (result.get(conversation) else 0) == conversation_size(entries, conversation)
+  }
+
   var sizes = Map<Size, Int>()
   for at, entry in entries {
     invariant every conversation: Size {
@@ -173,7 +177,7 @@ fn breaks_between_replies(entries: [Entry]) -> List<Size> {
   places
 }
 
-spec fn answers_none(replies: [Entry], others: [Entry]) -> Bool {
+pub spec fn answers_none(replies: [Entry], others: [Entry]) -> Bool {
   every reply in replies {
     every other in others { not answers(reply.post, other.post) }
   }
@@ -193,7 +197,7 @@ spec fn is_ascending(places: [Size]) -> Bool {
 
 spec fn total_size(entries: [Entry]) -> Int { entries.sum(entry => entry.post.bytes.size) }
 
-spec fn conversation_size(entries: [Entry], conversation: Int) -> Int {
+pub spec fn conversation_size(entries: [Entry], conversation: Int) -> Int {
   entries.sum(entry => if entry.conversation == conversation { entry.post.bytes.size } else { 0 })
 }
 
@@ -204,12 +208,12 @@ spec fn count_before(issues: [[Entry]], at: Int) -> Int {
   issues[..at].sum(issue => issue.size)
 }
 
-spec fn is_right_size(issue: [Entry], max_size: Int) -> Bool {
+pub spec fn is_right_size(issue: [Entry], max_size: Int) -> Bool {
   issue.size > 0
     and (total_size(issue) <= max_size or every entry in issue { entry.rank == issue[0].rank })
 }
 
-spec fn splits_none_that_fits(entries: [Entry], issue: [Entry], max_size: Int) -> Bool {
+pub spec fn splits_none_that_fits(entries: [Entry], issue: [Entry], max_size: Int) -> Bool {
   every member in issue {
     if conversation_size(entries, member.conversation) <= max_size {
       every other in entries {
