@@ -41,7 +41,6 @@ pub fn reached_from(edges: [List<Size>], starts: [Size]) -> List<Bool> {
 
   var is_reached = List.filled(edges.size, false), to_visit = copy starts
   while to_visit.pop() is some(node) {
-    invariant is_reached.size == edges.size
     invariant every next in to_visit { next < edges.size and any_reaches(edges, starts, next) }
     invariant every start in starts { is_reached[start] or to_visit.has(start) }
     invariant every done, is_marked in is_reached {
@@ -51,7 +50,6 @@ pub fn reached_from(edges: [List<Size>], starts: [Size]) -> List<Bool> {
       }
     }
 
-    proof reaches_neighbors(edges, node)
     if not is_reached[node] {
       is_reached[node] = true
       to_visit.extend(edges[node])

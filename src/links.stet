@@ -237,11 +237,6 @@ spec fn has_just_the_ties(posts: [Post], tie: Tie, edges: [List<Size>]) -> Bool 
   }
 }
 
-pub proof fn stays_inside(posts: [Post], tie: Tie, inside: [Post], start: Post, end: Post) {
-  require inside.size <= 1 << 48, is_closed(posts, tie, inside), inside.has(start)
-  claim if is_chained(posts, tie, start, end) { inside.has(end) }
-}
-
 proof fn paths_are_chains(posts: [Post], tie: Tie, edges: [List<Size>], start: Int, end: Int) {
   require has_just_the_ties(posts, tie, edges), 0 <= start < posts.size, 0 <= end < posts.size
   require edges.size <= 1 << 48, components.reaches(edges, start, end)

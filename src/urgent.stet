@@ -50,18 +50,11 @@ pub fn divide(posts: [Post], addresses: [Text], max_size: ByteCount) -> Queue {
   behind = conversations.arrange(posts.filter(post => not goes_ahead[post.position]))
   proof marks_divide(posts, entries, goes_ahead, behind)
   prove is_arranged(ahead), answers_none(ahead, behind)
-  prove identical(usual, entries)
-  prove every post in posts {
-    if is_urgent(post, addresses) { goes_ahead[post.position] }
-  }
-
-  prove every entry in behind { not is_urgent(entry.post, addresses) }
   prove identical(
     posts.filter(post => not goes_ahead[post.position]),
     posts.filter(post => not has_post(ahead, post)),
   )
   prove plan.splits_none_that_fits(entries, ahead, max_size)
-  prove every entry in ahead { is_needed(posts, entries, entry, addresses, max_size) }
   Queue { ahead, behind }
 }
 

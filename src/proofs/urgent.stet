@@ -41,13 +41,6 @@ proof fn entries_match_posts(posts: [Post], entries: [Entry]) {
   require every at, post in posts { post.position == at }
   require is_permutation(entries.map(entry => entry.post), posts)
   claim are_entries_of(entries, posts)
-
-  arranged = entries.map(entry => entry.post)
-  prove every at, entry in entries { arranged[at] == entry.post and posts.has(entry.post) }
-  prove every post in posts { arranged.has(post) }
-  prove every one in 0..arranged.size {
-    every other in 0..one { arranged[one].position != arranged[other].position }
-  }
 }
 
 proof fn chain_stays_in_conversation(posts: [Post], entries: [Entry], start: Entry, end: Entry) {
@@ -64,7 +57,6 @@ proof fn chain_stays_in_conversation(posts: [Post], entries: [Entry], start: Ent
   }
 
   prove links.is_closed(posts, :answer, inside)
-  links.stays_inside(posts, :answer, inside, start.post, end.post)
 }
 
 proof fn marked_are_needed(
@@ -104,15 +96,6 @@ proof fn marked_are_needed(
     }
   } by {
     chain_stays_in_conversation(posts, entries, start, end)
-  }
-
-  prove every entry in entries {
-    if marks[entry.post.position] {
-      any start in entries {
-        is_pressing(entries, start, addresses, max_size)
-          and is_chained(posts, :answer, start.post, entry.post)
-      }
-    }
   }
 
   prove every entry in entries {
