@@ -47,6 +47,7 @@ Observing reports, issue 1
 | `--title TEXT` | Digest | What the issues are called |
 | `--max-size SIZE` | 64K | The mail that fills an issue, counted as the mailbox stores it |
 | `--max-age TIME` | 24h | How long a post may wait. `0s` publishes everything |
+| `--urgent ADDRESS` | | Publish the posts from this address at once. It may be repeated |
 | `--wait TIME` | 30s | How long to wait for the folder's lock, and then for the mailbox's |
 | `--no-dot-lock` | | Don't use .lock files, as when you can't write in the mailbox's folder |
 | `--abandon` | | See "Crashes" |
@@ -59,6 +60,18 @@ It exits with 0 on success, 75 if a lock stayed busy or the mailer didn't take a
 
 ## What goes in an issue
 An issue is due when the waiting mail would fill one, or when a post has waited for `--max-age`. Conversations go in the order that they began, until the next doesn't fit. Only a conversation that's too large for any issue is split. A post that's too large gets an issue of its own.
+
+## Urgent posts
+```sh
+tmp/main tmp/club tmp/issues --urgent notices@example.org --urgent alerts@example.org
+```
+A post is *urgent* if the first address in its first `From:` field is one of these, ignoring ASCII case. The display name and the mailbox's `From ` line don't count, and nothing checks that the field is honest. ADDRESS has the same form as for `--from`, and sending may be on or off. An incomplete delivery is set aside, whoever sent it.
+
+A run publishes the urgent posts that it finds, whatever their age, in its first new issue, and in further ones if `--max-size` calls for that. They keep their usual order, and other posts don't fill up those issues. The rest of the mail is then published or left waiting as if it were all that the mailbox held.
+
+**An urgent post can take others along.** If its conversation fits in an issue, all of that goes with it. If not, just the waiting posts that it answers do, directly or through others, so that it's never read before them.
+
+These issues are numbered and sent like any other, so one waits to be sent behind any earlier issue that's unsent.
 
 ## Sending
 ```sh
@@ -111,8 +124,9 @@ The proofs cover every input. They don't show that a run ends, or that it never 
 | **Splitting.** The deliveries, put together, are the mailbox's bytes, apart from blank lines at its top. One is taken for complete only if it begins with `From ` and ends with a blank line. | That the cuts fall between messages, and which deliveries are complete. Tests cut a delivery at every byte. |
 | **Nothing is lost or repeated by a run.** What it commits has each incomplete delivery in a file of its own, byte for byte. Each complete one is either in one issue, or among the posts that are to stay, which keep their bytes and their order. | That the runs before and after a crash add up to exactly once. Simulations try kills, power cuts, disk failures and overlapping runs, and generated histories mix crashes with replies and torn mail. |
 | **Reading order.** A reply comes after each waiting post whose ID it names, in the same issue or one with a higher number, and isn't published while that post stays. The one exception is posts that answer each other in a circle, which share an issue. | Reading the IDs from a header, and the order of posts that don't answer each other. |
-| **Conversations.** Posts are in one conversation exactly when shared IDs join them. Its posts are next to each other, and one that fits in an issue isn't split. | That conversations go in the order that they began. |
-| **Size and age.** No issue is empty, and only a single post or a circle makes one that's over `--max-size`. An issue is made only when it's due, and ends only where what's next doesn't fit. The posts that stay wouldn't fill an issue, and none is overdue or dated over 26 hours ahead. | Reading a post's time of arrival, and the options. |
+| **Conversations.** Posts are in one conversation exactly when shared IDs join them. Its posts are next to each other, and one that fits in an issue isn't split. A larger one may have a part that goes ahead with an urgent post, and the posts that it leaves are then grouped afresh. | That conversations go in the order that they began. |
+| **Size and age.** No issue is empty, and only a single post or a circle makes one that's over `--max-size`. An issue is made only when it's due, and ends only where what's next doesn't fit, except that the posts that go ahead as urgent are always due, and their last issue ends with them. The posts that stay wouldn't fill an issue, and none is overdue or dated over 26 hours ahead. | Reading a post's time of arrival, and the options. |
+| **Urgent posts.** None that a run finds is among the posts that are to stay. They're in its first new issues, in their usual order. Any other post there is in a conversation that fits and has an urgent post, or is answered by an urgent post, directly or through others. The rest is planned as if it were all the mail, so with no urgent post the plan is the usual one. | Reading the address from a header, and the option. |
 | **An issue's text.** After the contents list come its posts and no others, each once, in order, and unchanged but for the mailbox's `From ` line, closing line and `>` quoting. | The issue's header and contents list, and that a mail program reads it all back. |
 | **Publishing.** Files are saved durably before they're committed. Only a committed file is given its name, and never over another file. One is discarded only if it's uncommitted, or is a second name for the published file. A new file's number is above every one in the state that the run loaded. | That every committed file is found and given the right name, that the saved state reads back, and that numbers go on from the files in the folder. |
 | **Removal.** Whatever the mailbox holds, a run decides to overwrite only its old contents and the run's own writes, and to drop only zeros. If those are intact, it goes on, and keeps what has been appended. The mailbox is overwritten or cut only as decided, and only after publishing has succeeded. A step is recorded as done only once it's synced. A removal is given up only with `--abandon`, and only if the mailbox isn't as a crash could have left it. | What a crash or a power cut can leave on the disk, and what `--abandon` rescues. |
@@ -122,4 +136,4 @@ The proofs cover every input. They don't show that a run ends, or that it never 
 
 Reading the mailbox file is only tested, so these rules are about the bytes that were read. A run that failed would keep most of these rules too, so it's the tests that show that runs succeed.
 
-The mailbox is held in memory, a few times over. test/large.py drains 100,000 posts (50 MB) in about a second and 200 MB. Publishing and sending them, as some 700 issues, takes about 6 seconds with a mailer that does nothing.
+The mailbox is held in memory, a few times over. test/large.py drains 100,000 posts (50 MB) in about a second and 200 MB, or up to two seconds if some are urgent. Publishing and sending them, as some 700 issues, takes about 6 seconds with a mailer that does nothing.
