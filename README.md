@@ -117,23 +117,26 @@ Don't edit the mailbox in between. If the next run finds that someone has, it le
 **Posts that answer each other in a circle** all go in the same issue, whatever its size, and one of them has to come first.
 
 ## What's proved, and what's tested
-The proofs cover every input. They don't show that a run ends, or that it never panics.
+The proofs cover every input, one run at a time. A run saves its new files under hidden names, *commits* them by recording them in the folder, and then gives them their real names and removes their mail from the mailbox.
+
+All the rules share these gaps, which are only tested:
+- That the mailbox and the options are read correctly, and that the options reach the proved code.
+- That a run ends, succeeds and never panics. One that failed would keep most of these rules too.
+- That several runs add up to publishing each post once and sending each issue once. Simulations try kills, power cuts, disk failures and overlapping runs, and generated histories mix crashes with replies and torn mail.
 
 | Proved | Where the proof stops, and tests take over |
 |-|-|
-| **Splitting.** The deliveries, put together, are the mailbox's bytes, apart from blank lines at its top. One is taken for complete only if it begins with `From ` and ends with a blank line. | That the cuts fall between messages, and which deliveries are complete. Tests cut a delivery at every byte. |
-| **Nothing is lost or repeated by a run.** What it commits has each incomplete delivery in a file of its own, byte for byte. Each complete one is either in one issue, or among the posts that are to stay, which keep their bytes and their order. | That the runs before and after a crash add up to exactly once. Simulations try kills, power cuts, disk failures and overlapping runs, and generated histories mix crashes with replies and torn mail. |
+| **Splitting.** The deliveries, put together, are the mailbox's bytes, apart from blank lines at its top. One is taken for complete only if it begins with `From ` and ends with a blank line. | That the cuts fall between messages, and which deliveries are complete. Tests cut a few sample deliveries at every byte. |
+| **What a run commits loses and repeats nothing.** Each incomplete delivery is in a file of its own, byte for byte. Each complete one is either in one issue, or among the posts that are to stay, which keep their bytes and their order. | That every committed file then appears in the folder, under the right name, before its mail is removed. |
 | **Reading order.** A reply comes after each waiting post whose ID it names, in the same issue or one with a higher number, and isn't published while that post stays. The one exception is posts that answer each other in a circle, which share an issue. | Reading the IDs from a header, and the order of posts that don't answer each other. |
-| **Conversations.** Posts are in one conversation exactly when shared IDs join them. Its posts are next to each other, and one that fits in an issue isn't split. A larger one may have a part that goes ahead with an urgent post, and the posts that it leaves are then grouped afresh. | That conversations go in the order that they began. |
-| **Size and age.** No issue is empty, and only a single post or a circle makes one that's over `--max-size`. An issue is made only when it's due, and ends only where what's next doesn't fit, except that the posts that go ahead as urgent are always due, and their last issue ends with them. The posts that stay wouldn't fill an issue, and none is overdue or dated over 26 hours ahead. | Reading a post's time of arrival, and the options. |
-| **Urgent posts.** None that a run finds is among the posts that are to stay. They're in its first new issues, in their usual order. Any other post there is in a conversation that fits and has an urgent post, or is answered by an urgent post, directly or through others. The rest is planned as if it were all the mail, so with no urgent post the plan is the usual one. | Reading the address from a header, and the option. |
+| **Conversations.** Posts are in one conversation exactly when shared IDs join them. A conversation that fits in an issue isn't split. A larger one's posts still follow each other, unless some go ahead with an urgent post. The rest are then grouped afresh. | That conversations go in the order that they began. |
+| **Size and age.** No issue is empty, and only a single post or a circle makes one that's over `--max-size`. An issue is made only when it's due, and ends only where what's next doesn't fit. Urgent issues are always due, and aren't filled up with the other mail. The posts that stay wouldn't fill an issue, and none is overdue or dated over 26 hours ahead. | Reading a post's time of arrival. |
+| **Urgent posts.** All that a run finds are in its first new issues, in their usual order. Any other post there is in a conversation that fits and has an urgent post, or is answered by an urgent post, directly or through others. The rest is planned as if it were all the mail, so with no urgent post the plan is the usual one. | Reading the address from a `From:` field, which decides whether a post is urgent. |
 | **An issue's text.** After the contents list come its posts and no others, each once, in order, and unchanged but for the mailbox's `From ` line, closing line and `>` quoting. | The issue's header and contents list, and that a mail program reads it all back. |
-| **Publishing.** Files are saved durably before they're committed. Only a committed file is given its name, and never over another file. One is discarded only if it's uncommitted, or is a second name for the published file. A new file's number is above every one in the state that the run loaded. | That every committed file is found and given the right name, that the saved state reads back, and that numbers go on from the files in the folder. |
-| **Removal.** Whatever the mailbox holds, a run decides to overwrite only its old contents and the run's own writes, and to drop only zeros. If those are intact, it goes on, and keeps what has been appended. The mailbox is overwritten or cut only as decided, and only after publishing has succeeded. A step is recorded as done only once it's synced. A removal is given up only with `--abandon`, and only if the mailbox isn't as a crash could have left it. | What a crash or a power cut can leave on the disk, and what `--abandon` rescues. |
-| **Locks.** A run gets the mailbox only after it has taken the flock and fcntl locks, and its dot locks if it uses them. | What the dot locks are named and which are stale, that it holds the locks to the end, and that they keep mailers out. test/mailers.py races the built program against mailers of each kind, and kills it at random. |
+| **Publishing.** Files are saved durably before they're committed. Only a committed file is given its name, and never over another file. One is discarded only if it's uncommitted, or is a second name for the published file. A new file's number is above every one of its kind in the folder's record. | That the folder's record reads back, and that numbers go on from the files in the folder. |
+| **Removal.** Whatever the mailbox holds, removing posts overwrites only bytes that were read or written for that removal, and cuts off only zeros. If those bytes are intact after a crash, the removal goes on, and keeps what has been appended. The mailbox is changed only after publishing has ended without an error. A step is recorded as done only once it's synced. A removal is given up only with `--abandon`, and only if the mailbox isn't as a crash could have left it. | What a crash or a power cut can leave on the disk, and what `--abandon` rescues. |
+| **Locks.** A run gets the mailbox only after it has taken the flock and fcntl locks, and its dot locks if it uses them. | What the dot locks are named and which are stale, that it holds the locks to the end, that they keep mailers out, and that the folder's lock keeps other runs out. test/mailers.py races the built program against mailers of each kind, and kills it at random. |
 | **What's to be sent.** An issue is committed along with a durable copy if sending is on. No other file is given a copy. Publishing discards a copy only if its issue is uncommitted. | That the copies are found again, that an uncommitted one is always discarded, and that Message-IDs differ. |
-| **Sending.** A run sends only after it has finished with the mailbox and released it. It hands over the unsent issues that it finds, lowest first, and leaves none out unless one fails or it's told to stop. The mailer's input is a file that already has the address lines and the whole copy. A run removes an unsent issue's copy only if the mailer exited with 0 or `--skip` names it, and in the first case it always tries to. | That runs add up to sending each issue once, which simulations try with kills, power cuts, disk failures and overlapping runs. Which addresses are allowed, the header lines, the mailer's arguments, stopping it, refusing a skip, and the output. test/sending.py runs real mailers. |
-
-Reading the mailbox file is only tested, so these rules are about the bytes that were read. A run that failed would keep most of these rules too, so it's the tests that show that runs succeed.
+| **Sending.** A run sends only after it has finished with the mailbox. It hands over the unsent issues that it finds, lowest first, and leaves none out unless one fails or it's told to stop. The mailer's input is a file that already has the address lines and the whole copy. A run removes an unsent issue's copy only if the mailer exited with 0 or `--skip` names it, and in the first case it always tries to. | That the mailbox is unlocked by then, so that mail can be delivered while the mailer runs. Which addresses are allowed, the header lines, the mailer's arguments, stopping it, refusing a skip, and the output. test/sending.py runs real mailers. |
 
 The mailbox is held in memory, a few times over. test/large.py drains 100,000 posts (50 MB) in about a second and 200 MB, or up to two seconds if some are urgent. Publishing and sending them, as some 700 issues, takes about 6 seconds with a mailer that does nothing.
