@@ -966,3 +966,42 @@ test "runs that overlap publish and send a notice once" with scenarios {
     expect_sent([1], repeats: 0)
   })
 }
+
+// ## Issues that come back
+
+const returned_issue = """
+  From digest@example.org Sun Jan  5 22:00:00 2020
+  From: digest@example.org
+  To: members@example.org
+  Message-ID: <5f0c1d2e3a4b69788796a5b4c3d2e1f0@digest.invalid>
+  Subject: Digest, issue 41
+  MIME-Version: 1.0
+  Content-Type: multipart/mixed; boundary="issue-1"
+
+  --issue-1
+
+  Digest, issue 41
+  1 post in 1 conversation
+
+  --issue-1--
+
+
+  """
+
+test "an issue that comes back is set aside, and a reply to it is a post" with scenarios {
+  id = "<5f0c1d2e3a4b69788796a5b4c3d2e1f0@digest.invalid>"
+  fields = "Subject: Re: Digest, issue 41\nMessage-ID: <2@example.org>\nIn-Reply-To: {id}"
+  reply = club_post("bob@example.org", fields, "You wrote:\nMessage-ID: {id}\n\nI saw it too.")
+  with_mailbox(returned_issue + reply, () => {
+    expect run_command("mbox out {never_overdue} --urgent digest@example.org {with_sendmail}")
+      == CommandResult {
+        stdout: "set aside incomplete-0001.mbox (it's an issue that came back)\n1 post waiting\n",
+      }
+
+    expect run_command("mbox out {with_sendmail}") == CommandResult {
+      stdout: "published issue-0001.eml (1 post)\n0 posts waiting\nsent issue-0001.eml\n",
+    }
+
+    expect set_aside() == [returned_issue] and issues() == [["Re: Digest, issue 41"]]
+  })
+}
