@@ -209,6 +209,11 @@ fn begin(
         or (incomplete_in(found).size == 0 and planned.issues.size == 0))
   }
 
+  // No issue is taken for a post, so none is published or sent again.
+  claim before urgent.divide(posts, _, _) {
+    every post in posts { not has_issue_id(post) }
+  }
+
   // No urgent post goes on waiting.
   claim if succeeds {
     last Queue.make_plan returned planned and every entry in planned.waiting {
@@ -366,6 +371,8 @@ fn take_step(locked: Mailbox, removal: Removal) -> Removal? {
     :conflict => fail Refusal.changed_by_another
   }
 }
+
+spec fn has_issue_id(post: Post) -> Bool { post.id is some(id) and id.ends_with("@digest.invalid") }
 
 spec fn bytes_of_complete(found: [Delivery]) -> [[u8]] {
   found.filter(delivery => delivery.flaw is none).map(delivery => delivery.bytes)

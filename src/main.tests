@@ -1005,3 +1005,60 @@ test "an issue that comes back is set aside, and a reply to it is a post" with s
     expect set_aside() == [returned_issue] and issues() == [["Re: Digest, issue 41"]]
   })
 }
+
+// What mail programs may do to an issue on its way back.
+data Route { relays: RelayCount, id_field: IdField, has_cr_lf: Bool }
+type RelayCount = Int where 0 <= it <= 2
+
+table IdField | text: Str {
+  unchanged   | "Message-ID: "
+  recased     | "Message-Id:"
+  folded      | "Message-ID:\n\t"
+  commented   | "Message-ID: (was <1@example.org>) "
+}
+
+// Returns the delivery of a message that the mailer was handed.
+fn Route.delivery(self, sent: Str) -> Text {
+  line = "From list@example.org Sun Jan  5 22:00:00 2020\n"
+  message = sent.replace("\nMessage-ID: <", "\n{@id_field.text}<").replace("\nFrom ", "\n>From ")
+  whole = "{line}{">{line}".repeat(@relays)}Received: by example.org\n{message}\n"
+  if @has_cr_lf { whole.replace("\n", "\r\n") } else { whole }
+}
+
+table Neighbor | text: Str {
+  nothing      | ""
+  stump        | "From a"
+  cut          | torn
+}
+
+table NextRun | options: Str {
+  plain       | ""
+  patient     | never_overdue
+  sending     | "--max-size 1 {with_sendmail}"
+  hurried     | "{never_overdue} --urgent digest@example.org {with_sendmail}"
+}
+
+test "however a sent issue comes back, it's kept intact, and no post goes out twice" (
+  route: Route,
+  before: Neighbor,
+  after: Neighbor,
+  next: NextRun,
+  is_same_folder: Bool,
+) with scenarios {
+  set_time_limit(120s)
+  with_mailbox(club_post("a", "Subject: first", ">From the hill"), () => {
+    first_folder = if is_same_folder { "out" } else { "other" }
+    expect run_command("mbox {first_folder} {with_sendmail}").exit_code == 0
+    returned = route.delivery(Relay.attempts[0].input)
+    deliver("{before.text}{returned}{after.text}{mail("second")}")
+
+    ran = run_command("mbox out {next.options}")
+    expect ran.exit_code == 0 and ran.stdout.count("(it's an issue that came back)") == 1
+    expect set_aside()
+      == [before.text, returned, after.text].filter(text => text != "").map(text => copy text)
+
+    expect run_command("mbox out --max-age 0s {with_sendmail}").exit_code == 0
+    expect issues() == if is_same_folder { [["first"], ["second"]] } else { [["second"]] }
+    expect Relay.attempts.count(attempt => attempt.input.contains("From the hill")) == 1
+  })
+}
