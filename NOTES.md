@@ -4,7 +4,7 @@
 - **Should an urgent post go out alone, even if it's part of a waiting conversation?** The ticket keeps other posts out of the urgent issues, but rules 2 and 6 have to hold too. So an urgent post takes along its whole conversation if that fits in an issue, and otherwise just the waiting posts that it answers, directly or through others. Sending it alone would mean relaxing those two rules.
 
 ## Rules that must always hold
-1. Every complete message appears in exactly one issue, even across a crash or a power cut. README.md, "Limits", has the exceptions to this and to rule 3.
+1. Every complete message, other than an issue that came back, appears in exactly one issue, even across a crash or a power cut. README.md, "Limits", has the exceptions to this and to rule 3.
 2. I never read a reply before a waiting message that it answers, unless they answer each other in a circle.
 3. A half-delivered message is set aside byte for byte, and doesn't take the mail around it along.
 4. Mail that arrives after a crash is never removed by the recovery.
@@ -18,10 +18,12 @@
 12. After a run that succeeds, no urgent post that it found is left waiting.
 13. Urgent posts go ahead of the other mail, and share their issues only with the posts that rules 2 and 6 call for.
 14. `--urgent` changes nothing in a run that finds no urgent post.
+15. An issue that comes back with its Message-ID is kept intact, and never published or sent again.
 
 ## Other rules
 - A post answers every ID in its In-Reply-To and References, compared exactly. An address in angle brackets there counts as an ID. Subjects don't link posts.
 - An ID may be encoded (RFC 2047), and isn't read from a comment in `( )`. It needs no angle brackets if it has an `@` or is alone in its field, except where the field has both ordinary words and a bracketed ID.
+- A message's own ID is the first in its Message-ID fields. It marks an issue only if `@digest.invalid` is in lower case. An issue that comes back incomplete is set aside for that reason.
 - A reply doesn't wait for a message that hasn't arrived, or that was set aside.
 - Quoted `From ` lines just above a message's header are passed over, and published with it.
 - Two deliveries of one message are two posts, and a reply follows both.

@@ -88,6 +88,9 @@ If an issue is always refused, run once with `--skip N`, with sending on or off.
 ## Incomplete deliveries
 A complete delivery has a `From ` line, a header, a blank line, a body and a closing blank line. Its body is as long as any Content-Length says, as it's stored or as it was sent with CR LF, and a multipart has its closing boundary. Anything else is moved, byte for byte, to `incomplete-NNNN.mbox`. The next message is still found if it begins in the middle of the broken line, so long as its `From ` line has a date. "Limits" lists the rare cuts that are misread.
 
+## Issues that come back
+If the members' address also delivers to the mailbox, each sent issue comes back. A complete delivery whose own Message-ID ends in `@digest.invalid` is such an issue, and not a post. It's moved, byte for byte, to the next `incomplete-NNNN.mbox`, with the reason `it's an issue that came back`. That holds whatever its age or sender, with sending on or off. A reply to an issue is an ordinary post.
+
 ## Crashes
 Mailers have to take at least one of the three locks that the program takes: fcntl, flock or MAILBOX.lock. If MAILBOX is a symbolic link, there's a .lock beside the link and another beside the file. The mailbox is rewritten in place, so it keeps its owner and mode, and a mailer may already have it open. After a kill or a power cut it may be half rewritten. Mail can still be appended, and the next run finishes the job and keeps that mail. Mailers that use MAILBOX.lock may have to wait for that run.
 
@@ -95,6 +98,8 @@ Don't edit the mailbox in between. If the next run finds that someone has, it le
 
 ## Limits
 **An issue can be sent twice.** If a kill, a power cut or a disk failure comes while an issue is being handed over, it's unknown whether the mailer took it, so it's sent again with the same Message-ID. So is one that a mailer had queued before it failed or was stopped.
+
+**An issue that comes back is known only by its Message-ID.** A bounce or a forward that has another is still a post, and is published with the issue inside it. Another folder's issue is set aside too, so one digest can't be fed into another.
 
 **Cuts that are misread.** A mailbox doesn't record whether a delivery finished, and these look just like their opposites.
 - Plain text that's cut at a paragraph break, or just after one where it reads like the start of `From `, looks whole, and is published up to the break.
@@ -127,7 +132,8 @@ All the rules share these gaps, which are only tested:
 | Proved | Where the proof stops, and tests take over |
 |-|-|
 | **Splitting.** The deliveries, put together, are the mailbox's bytes, apart from blank lines at its top. One is taken for complete only if it begins with `From ` and ends with a blank line. | That the cuts fall between messages, and which deliveries are complete. Tests cut a few sample deliveries at every byte. |
-| **What a run commits loses and repeats nothing.** Each incomplete delivery is in a file of its own, byte for byte. Each complete one is either in one issue, or among the posts that are to stay, which keep their bytes and their order. | That every committed file then appears in the folder, under the right name, before its mail is removed. |
+| **What a run commits loses and repeats nothing.** Each incomplete delivery or returned issue is in a file of its own, byte for byte. Each other delivery is either in one issue, or among the posts that are to stay, which keep their bytes and their order. | That every committed file then appears in the folder, under the right name, before its mail is removed. |
+| **Issues that come back.** No message whose ID ends in `@digest.invalid` is taken for a post. | Reading that ID from a header, that every sent issue has one, and that no post is taken for an issue. |
 | **Reading order.** A reply comes after each waiting post whose ID it names, in the same issue or one with a higher number, and isn't published while that post stays. The one exception is posts that answer each other in a circle, which share an issue. | Reading the IDs from a header, and the order of posts that don't answer each other. |
 | **Conversations.** Posts are in one conversation exactly when shared IDs join them. A conversation that fits in an issue isn't split. A larger one's posts still follow each other, unless some go ahead with an urgent post. The rest are then grouped afresh. | That conversations go in the order that they began. |
 | **Size and age.** No issue is empty, and only a single post or a circle makes one that's over `--max-size`. An issue is made only when it's due, and ends only where what's next doesn't fit. Urgent issues are always due, and aren't filled up with the other mail. The posts that stay wouldn't fill an issue, and none is overdue or dated over 26 hours ahead. | Reading a post's time of arrival. |

@@ -1,18 +1,21 @@
-// Splits a mailbox into what each delivery wrote, and tells which of them finished.
+// Splits a mailbox into what each delivery wrote, and tells which of them are posts.
 import extra/mime
+import ./message_ids
 import ./separator
 
 const line_endings = ascii_set("\r\n")
 
 pub data Delivery { bytes: [u8], flaw: Flaw? }
 
-// Why a delivery is incomplete.
+// Why a delivery is incomplete. An issue that came back is whole, but counts as incomplete so that
+// it's set aside in the same way.
 pub table Flaw | description: Str {
   no_separator | "it has no whole From line"
   no_body      | "it ends in its header"
   no_ending    | "it ends in its body"
   short_body   | "it's shorter than its Content-Length"
   open_part    | "its last MIME part isn't closed"
+  returned     | "it's an issue that came back"
 }
 
 // Returns the deliveries in order.
@@ -21,7 +24,7 @@ pub fn split(mailbox: [u8]) -> List<Delivery> {
   claim joined(result) == mailbox[mailbox.skip(0, line_endings)..]
   claim every byte in mailbox[..mailbox.size - joined(result).size] { byte is '\r' | '\n' }
 
-  // None is empty, and one that isn't framed as a finished delivery is never taken for complete.
+  // None is empty. Only one that's framed as a finished delivery, and isn't an issue, is a post.
   claim every delivery in result { is_sound(delivery) }
 
   var deliveries = List<Delivery>(), start = mailbox.skip(0, line_endings), at = start
@@ -49,6 +52,11 @@ pub fn message(delivery: [u8]) -> [u8] {
   without_closing_line(rest) else panic("a complete delivery ends in a blank line")
 }
 
+// Returns the header of a complete delivery.
+pub fn header(delivery: [u8]) -> mime.Headers {
+  mime.Headers.parse(separator.skip_earlier(message(delivery)))
+}
+
 // Adds what lies between two separators. A delivery that was cut off in its own separator can only
 // be found here, as a stump after a complete message.
 fn add(edit deliveries: List<Delivery>, bytes: [u8]) {
@@ -62,8 +70,8 @@ fn add(edit deliveries: List<Delivery>, bytes: [u8]) {
 
   var end = bytes.size
   while end > 0 and without_closing_line(bytes[..end]) is none { end -= 1 }
-  if separator.could_begin(bytes[end..]) and flaw_of(bytes[..end]) is none {
-    deliveries.push(Delivery { bytes: bytes[..end], flaw: none })
+  if separator.could_begin(bytes[end..]) and flaw_of(bytes[..end]) is none | some(:returned) {
+    deliveries.push(Delivery { bytes: bytes[..end], flaw: flaw_of(bytes[..end]) })
     deliveries.push(Delivery { bytes: bytes[end..], flaw: :no_separator })
   } else {
     deliveries.push(Delivery { bytes, flaw: flaw_of(bytes) })
@@ -71,7 +79,7 @@ fn add(edit deliveries: List<Delivery>, bytes: [u8]) {
 }
 
 fn flaw_of(delivery: [u8]) -> Flaw? {
-  claim if result is none { is_framed(delivery) }
+  claim if result is none { is_framed(delivery) and not is_issue(delivery) }
 
   (line, some(rest)) = delivery.cut('\n') else return :no_separator
   if separator.find(line, rest) != 0 { return :no_separator }
@@ -81,7 +89,7 @@ fn flaw_of(delivery: [u8]) -> Flaw? {
 
   // What's left are the deliveries that happened to be cut off just after a blank line.
   mail = separator.skip_earlier(content)
-  headers = mime.Headers.parse(mail)
+  headers = header(delivery)
   body = mail[headers.raw.size..]
   if headers.get("content-length") is some(value)
       and value.trim().parse_digits(10) is some(length)
@@ -94,6 +102,10 @@ fn flaw_of(delivery: [u8]) -> Flaw? {
       and headers.param_lossy("content-type", "boundary") is some(boundary)
       and not body.contains("--{boundary}--") {
     return :open_part
+  }
+
+  if message_ids.own(headers) is some(id) and id.ends_with(message_ids.issue_ending) {
+    return :returned
   }
 
   none
@@ -133,7 +145,12 @@ pub spec fn message_in(delivery: [u8]) -> [u8] {
 }
 
 spec fn is_sound(delivery: Delivery) -> Bool {
-  delivery.bytes.size > 0 and if delivery.flaw is none { is_framed(delivery.bytes) }
+  delivery.bytes.size > 0
+    and if delivery.flaw is none { is_framed(delivery.bytes) and not is_issue(delivery.bytes) }
+}
+
+pub spec fn is_issue(delivery: [u8]) -> Bool {
+  message_ids.own(header(delivery)) is some(id) and id.ends_with("@digest.invalid")
 }
 
 // It begins with a From line, and ends with a blank line.

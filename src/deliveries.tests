@@ -139,3 +139,18 @@ test "no byte is lost, and messages that are put back read the same" (scraps: Li
   complete = found.filter(piece => piece.1 is none)
   expect pieces(complete.map(piece => piece.0).join("")) == complete
 }
+
+test "only a complete delivery's own ID makes it an issue that came back" {
+  expect flaw_of("{from_line}Message-ID: <1@digest.invalid>\n\ny\n\n") == :returned
+  expect flaw_of("{from_line}Message-ID: <1@digest.invalid>\n\ny\n") == :no_ending
+
+  fields = each(
+    "Message-ID: <1@digest.invalid.org>",
+    "Message-ID: <1@mydigest.invalid>",
+    "Message-ID: <2@club> (was <1@digest.invalid>)",
+    "References: <1@digest.invalid>",
+    "Resent-Message-ID: <1@digest.invalid>",
+    "Content-Type: message/rfc822\n\nMessage-ID: <1@digest.invalid>",
+  )
+  expect flaw_of("{from_line}{fields}\n\ny\n\n") is none
+}

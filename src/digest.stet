@@ -266,6 +266,11 @@ fn read_posts(found: [Delivery], local_zone: zone.Zone) -> List<Post> {
   from found
   claim result.map(post => post.bytes) == bytes_of_complete(found)
   claim every at, post in result { post.position == at }
+  claim if found.all(
+    delivery => delivery.flaw is not none or not deliveries.is_issue(delivery.bytes)
+  ) {
+    every post in result { not has_issue_id(post) }
+  }
 
   var posts = List<Post>()
   for delivery in found {

@@ -1,6 +1,7 @@
 // Hands a message to a program that's called as sendmail is.
 import exec
 import uuid
+import ./message_ids
 
 // These would end an address, or begin another, in a header or a mailer's argument.
 const specials = ascii_set(`,;<>()"\`)
@@ -21,7 +22,9 @@ fn is_address(text: Str) -> Bool {
 
 // Returns a Message-ID line that no other issue has. It outlasts any correction of the addresses,
 // so its domain isn't theirs.
-pub fn new_id_line() -> Text { "Message-ID: <{uuid.v4(Random.bytes(16))}@digest.invalid>\n" }
+pub fn new_id_line() -> Text {
+  "Message-ID: <{uuid.v4(Random.bytes(16))}{message_ids.issue_ending}>\n"
+}
 
 pub fn Mailer.address_lines(self) -> Text {
   reply_line = @reply_to.map(address => "Reply-To: {address}\n") else ""

@@ -2,13 +2,23 @@
 // before what it answers, so this accepts more than RFC 5322 and mime.parse_message_ids do.
 import extra/mime
 
+// How the ID of every issue ends, whichever folder it's from.
+pub const issue_ending = "@digest.invalid"
+
 const word_ends = ascii_set(" \t\r\n,;()<>\"")
 const angle_brackets = ascii_set("<>")
 
 data Token { text: Text, is_bracketed: Bool }
 
+// Returns a message's own ID.
+pub fn own(headers: mime.Headers) -> Text? { in_fields(headers, "message-id").first() }
+
+pub fn in_fields(headers: mime.Headers, name: Str) -> List<Text> {
+  headers.get_all(name).flat_map(value => parse(value))
+}
+
 // Returns the IDs in order, without their angle brackets.
-pub fn parse(value: [u8]) -> List<Text> {
+fn parse(value: [u8]) -> List<Text> {
   tokens = tokens_of(mime.decode_header_text(value))  // Some mail programs encode a long ID.
   if tokens is [only] { return [only.text] }
 

@@ -19,15 +19,17 @@ pub data Post {
 // Reads a complete delivery.
 pub fn read(position: Size, bytes: [u8], local: zone.Zone) -> Post {
   from bytes
+  claim result.id == message_ids.own(deliveries.header(bytes))
 
-  headers = mime.Headers.parse(separator.skip_earlier(deliveries.message(bytes)))
+  headers = deliveries.header(bytes)
   sender = sender_of(headers)
   Post {
     position,
     bytes,
     arrival: separator.arrival(bytes.cut('\n').0, local),
-    id: ids_in(headers, "message-id").first(),
-    answered_ids: ids_in(headers, "references") + ids_in(headers, "in-reply-to"),
+    id: message_ids.own(headers),
+    answered_ids: message_ids.in_fields(headers, "references")
+      + message_ids.in_fields(headers, "in-reply-to"),
     subject: headers.get_text("subject") else "",
     author: sender.map(found => name_of(found)) else "",
     address: sender.map(found => found.address),
@@ -36,10 +38,6 @@ pub fn read(position: Size, bytes: [u8], local: zone.Zone) -> Post {
 
 pub fn Post.is_from(self, addresses: [Text]) -> Bool {
   @address is some(own) and addresses.any(address => own.equals_no_case_ascii(address))
-}
-
-fn ids_in(headers: mime.Headers, field: Str) -> List<Text> {
-  headers.get_all(field).flat_map(value => message_ids.parse(value))
 }
 
 fn sender_of(headers: mime.Headers) -> mime.Mailbox? {
