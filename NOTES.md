@@ -1,7 +1,7 @@
 # Notes
 
 ## Open questions
-- **Should an urgent post go out alone, even if it's part of a waiting conversation?** The ticket keeps other posts out of the urgent issues, but rules 2 and 6 have to hold too. So an urgent post takes along its whole conversation if that fits in an issue, and otherwise just the waiting posts that it answers, directly or through others. Sending it alone would mean relaxing those two rules.
+None.
 
 ## Rules that must always hold
 1. Every complete message, other than an issue that came back, appears in exactly one issue, even across a crash or a power cut. README.md, "Limits", has the exceptions to this and to rule 3.
