@@ -1062,3 +1062,14 @@ test "however a sent issue comes back, it's kept intact, and no post goes out tw
     expect Relay.attempts.count(attempt => attempt.input.contains("From the hill")) == 1
   })
 }
+
+// ## Mail that's easy to misread
+
+test "a notice with prose that resembles a From line is published whole" with scenarios {
+  body = "When: From dusk Sat Jan 9 18:30 until 2300\nWhere: Hill Farm\n\nBring a coat."
+  with_mailbox(old_post(1) + notice(3, "Star party moved", body), () => {
+    expect run_command("mbox out {never_overdue} {with_urgent}")
+      == CommandResult { stdout: "published issue-0001.eml (1 post)\n1 post waiting\n" }
+    expect issues() == [["Star party moved"]] and issued_messages()[0][0].ends_with("\n\n{body}\n")
+  })
+}
