@@ -91,3 +91,70 @@ test "a From line is found and dated, whoever sent the message" (
   expect find(">{line}", header) is none
   expect "{try arrival(line, zone.Zone.new_utc())}" == "2027-01-05T21:30:00.000Z"
 }
+
+table ZoneSpelling | text: Str {
+  missing          | ""
+  offset           | "-0500"
+  hours            | "+03"
+  colon            | "+05:30"
+  from_gmt         | "GMT+0530"
+  commented        | "+0100 (CET)"
+  universal        | "UTC"
+  eastern          | "EST"
+  summer           | "MET DST"
+  new_zealand      | "NZDT"
+  chatham          | "CHAST"
+  moscow           | "MSK"
+  guam             | "ChST"
+  bali             | "WITA"
+}
+
+// None of these belongs in a date, though some come close.
+table Prose | text: Str {
+  until     | "until"
+  shouted   | "UNTIL"
+  short     | "AT"
+  about     | "ABOUT"
+  evening   | "PM"
+  place     | "Hill"
+  weather   | "wet"
+  dash      | "-"
+  number    | "12"
+  end       | "2300"
+  span      | "18:30-late"
+  aside     | "(dark)"
+  remote    | "remote"
+}
+
+test "in mid-line, a date makes a separator just if every word belongs in it" (
+  zone: ZoneSpelling,
+  is_zone_first: Bool,
+  is_relayed: Bool,
+  prose: Prose,
+) {
+  end = if is_zone_first { "{zone.text} 2027" } else { "2027 {zone.text}" }
+  date = "Sat Jan 9 18:30 {end}{if is_relayed { " remote from hill" } else { "" }}"
+  expect find("When: From dusk {date}", header) == 6
+
+  words = date.words().map(word => copy word)
+  for at in 0..=words.size {
+    var added = copy words
+    added.insert(at, prose.text)
+    expect find("When: From dusk {added.join(" ")}", header) is none
+  }
+
+  // A number could be the day or the year, and any word could be the host.
+  for at in 0..words.size {
+    if (words[at], prose) is ("9", :number) | ("2027", :end) | ("remote", :remote) | ("hill", _) {
+      continue
+    }
+
+    var changed = copy words
+    changed[at] = prose.text
+    expect find("When: From dusk {changed.join(" ")}", header) is none
+  }
+}
+
+test "at the start of a line, where a mailer would have quoted prose, a date may have other words" {
+  expect find("From a Sat Jan 9 18:30 {each("local 2027", "2027 remote")}", header) == 0
+}
