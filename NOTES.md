@@ -26,6 +26,7 @@ None.
 - A message's own ID is the first in its Message-ID fields. It marks an issue only if `@digest.invalid` is in lower case. An issue that comes back incomplete is set aside for that reason.
 - A reply doesn't wait for a message that hasn't arrived, or that was set aside.
 - Quoted `From ` lines just above a message's header are passed over, and published with it.
+- In a date in mid-line, a zone is an offset such as `-0500`, or is spelled as zones are: three or four capitals that end in T, five that end in ST or DT, or one of a few others such as UTC and MSK. So `NEXT` passes for one, and `UNTIL` doesn't.
 - Two deliveries of one message are two posts, and a reply follows both.
 - A post's age comes from its `From ` line, in local time unless that names a zone. With no valid time, or one over 26 hours ahead, it's due at once.
 - Only the first address of a post's first `From:` field can make it urgent. An address whose `<` is never closed doesn't count.

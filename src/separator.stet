@@ -5,6 +5,19 @@ import zone
 const marker = "From "
 const quoted_marker = ">From "
 const weekdays: List<Text> = ["Mon", "Tue", "Wed", "Thu", "Fri", "Sat", "Sun"]
+
+const months: List<Text> = [
+  "january", "february", "march", "april", "may", "june",
+  "july", "august", "september", "october", "november", "december",
+]
+
+// Every other zone's abbreviation ends in T.
+const irregular_zones: List<Text> = [
+  "Z", "UT", "UTC", "MEZ", "MESZ", "MSK", "MSD", "WIB", "WITA", "ChST",
+]
+
+const clock_bytes = ascii_set("0123456789:.")
+const parentheses = ascii_set("()")
 const blanks = ascii_set(" \t")
 const name_bytes = ascii_set_where(c => c.is_letter() or c.is_digit() or c is '-' | '_' | '.')
 
@@ -18,7 +31,8 @@ pub fn find(line: [u8], following: [u8]) -> Size? {
 
   var at: Size? = none
   for index in reverse 0..line.size {
-    if line[index] == 'F' and date_text(line[index..]) is not none {
+    // A mailer quotes prose only at the start of a line, so elsewhere the date has to be strict.
+    if line[index] == 'F' and date_text(line[index..], is_strict: index > 0) is not none {
       at = index
       break
     }
@@ -39,7 +53,7 @@ pub fn find(line: [u8], following: [u8]) -> Size? {
 
 // Returns the time of delivery, if the separator gives a valid one. Mailers write local time.
 pub fn arrival(line: [u8], local: zone.Zone) -> Moment? {
-  parsed = try zone.parse_email_date(try (try date_text(line)).utf8())
+  parsed = try zone.parse_email_date(try (try date_text(line, is_strict: false)).utf8())
   match parsed.moment_in(local) {
     :unique(moment) | :ambiguous(moment, _) | :skipped(moment, _) => moment
   }
@@ -83,12 +97,14 @@ fn starts_with_header(bytes: [u8]) -> Bool {
   bytes.first() is some(first) and first.is_letter() and bytes.get(bytes.skip(0, name_bytes)) == ':'
 }
 
-// Returns the date, if `line` has the shape of a separator with one.
-fn date_text(line: [u8]) -> List<u8>? {
+// Returns the date, if `line` has the shape of a separator with one. A strict date has no word
+// besides its own parts, a zone and "remote from HOST".
+fn date_text(line: [u8], is_strict: Bool) -> List<u8>? {
   rest = try line.strip_prefix(marker)
 
   // Most senders are one word, even if it has a stray quote.
-  date_in(rest[try rest.find_in(blanks)..]) else date_in(try after_address(rest))
+  date_in(rest[try rest.find_in(blanks)..], is_strict)
+    else date_in(try after_address(rest), is_strict)
 }
 
 // Returns what follows an address, which may have spaces in quotes or after a backslash.
@@ -110,21 +126,57 @@ fn after_address(text: [u8]) -> [u8]? {
 }
 
 // A weekday, a month, a day and a time are followed by a year, and perhaps by a zone.
-fn date_in(text: [u8]) -> List<u8>? {
-  var words = List<[u8]>()
+fn date_in(text: [u8], is_strict: Bool) -> List<u8>? {
+  var words = List<[u8]>(), relay = List<[u8]>()  // UUCP adds "remote from HOST".
   for word in text.words() {
-    if word == "remote".bytes { break }  // UUCP adds "remote from HOST".
-    if words.size == 7 { return none }
-    words.push(word)
+    if relay.is_empty() and word != "remote".bytes { words.push(word) } else { relay.push(word) }
+    if words.size > 7 { return none }
+    if relay.size > 3 { break }
   }
 
-  [weekday, _, day, time, _, ..] = words else return none
+  [weekday, month, day, time, _, ..] = words else return none
   is_date = weekdays.any(name => name.bytes == weekday)
     and day.parse_digits(10) is not none
     and time.has(':')
-    and words[4..].any(word => word.size == 4 and word.parse_digits(10) is not none)
+    and words[4..].any(word => is_year(word))
+  if not is_date { return none }
 
-  if is_date { words.join(" ") } else { none }
+  if is_strict {
+    has_only_its_parts = is_month(month)
+      and day.size <= 2
+      and is_clock(time)
+      and words[4..].count(word => not is_zone(word)) == 1
+      and (relay.is_empty() or (relay.size == 3 and relay[1] == "from".bytes))
+    if not has_only_its_parts { return none }
+  }
+
+  words.join(" ")
+}
+
+fn is_year(word: [u8]) -> Bool { word.size == 4 and word.parse_digits(10) is not none }
+
+fn is_month(word: [u8]) -> Bool {
+  word.size >= 3 and months.any(name => name.bytes.starts_with(word.lower_ascii()))
+}
+
+fn is_clock(word: [u8]) -> Bool {
+  not word.is_empty() and word.all(byte => clock_bytes.has(byte))
+}
+
+// A zone is an offset, as in -0500 or GMT+05:30, or an abbreviation, as in EST, (CEST) or CHADT.
+fn is_zone(word: [u8]) -> Bool {
+  offset = word.strip_prefix("GMT") else word.strip_prefix("UTC") else word
+  if offset.first() is some('+' | '-') { return is_clock(offset[1..]) }
+
+  name = word.trim_chars(parentheses)
+  has_zone_ending = match name.size {
+    3 | 4 => name.ends_with("T")
+    5 => name.ends_with("ST") or name.ends_with("DT")
+    else => false
+  }
+
+  (has_zone_ending and name.all(byte => byte is 'A'..='Z'))
+    or irregular_zones.any(zone => zone.bytes == name)
 }
 
 // Returns whether a separator that has `prefix` before it on its line is a message's own text.

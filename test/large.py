@@ -29,7 +29,7 @@ def drain(name, posts, options=()):
 
 
 COUNT = 100_000
-PIECES = ['From "', 'From ""', 'From \\"', "From ", "From \\", "From  x"]
+PIECES = ['From "', 'From ""', 'From \\"', "From ", "From \\", "From  x", "From a Tue Jan 5 1:30 2021 remote "]
 drain("backward-chain", [post(number, number + 1) for number in range(COUNT)])
 drain("one-circle", [post(number, (number + 1) % COUNT) for number in range(COUNT)])
 drain("one-id", [post(0, 0)] * COUNT)
