@@ -1073,3 +1073,31 @@ test "a notice with prose that resembles a From line is published whole" with sc
     expect issues() == [["Star party moved"]] and issued_messages()[0][0].ends_with("\n\n{body}\n")
   })
 }
+
+test "a header is read under a From line that's quoted twice" with scenarios {
+  fields = ">>From notices@example.org Sun Jan  5 22:04:00 2020\nFrom: Club <notices@example.org>\n"
+    + "Subject: Re: Saturn\nMessage-ID: <3@example.org>\nIn-Reply-To: <1@example.org>"
+  reply = club_post("relay@example.org", fields, "See it tonight from Hill Farm.")
+  other = club_post("cy@example.org", "Subject: M42", "Four stars in the Trapezium.")
+  with_mailbox(reply + old_post(1) + other, () => {
+    expect run_command("mbox out {never_overdue} {with_urgent}")
+      == CommandResult { stdout: "published issue-0001.eml (2 posts)\n1 post waiting\n" }
+    expect (try read_file("out/issue-0001.eml")).contains(
+      "  1. Saturn (unknown)\n  2.   Re: Saturn (Club)\n"
+    )
+  })
+}
+
+test "a Content-Length counts under From lines that are quoted more than once" with scenarios {
+  line = "From di@example.org Sun Jan  5 22:03:00 2020\n"
+  fields = ">>>{line}>>{line}From: Di <di@example.org>\nSubject: Aurora\nContent-Length: 5000"
+  short = club_post("relay@example.org", fields, "A green arc, low in the north.")
+  with_mailbox(short + old_post(1), () => {
+    expect run_command("mbox out") == CommandResult {
+      stdout: "set aside incomplete-0001.mbox (it's shorter than its Content-Length)\n"
+        + "published issue-0001.eml (1 post)\n0 posts waiting\n",
+    }
+
+    expect set_aside() == [short]
+  })
+}
