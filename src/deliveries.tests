@@ -102,7 +102,13 @@ test "an empty body still needs the closing line" {
 }
 
 test "earlier From lines above a header change nothing about where a delivery ends" {
-  earlier = ">{from_line}".repeat(each(0..3))
+  earlier = each(
+    "",
+    ">{from_line}",
+    ">{from_line}>{from_line}",
+    ">>{from_line}",
+    ">>>{from_line}>{from_line}",
+  )
   (header, body) = each(
     ("Subject: x", "one\n"),
     ("Content-Length: 9", "one\n\ntwo\n"),
@@ -111,8 +117,8 @@ test "earlier From lines above a header change nothing about where a delivery en
   whole = "{from_line}{earlier}{header}\n\n{body}\n"
   torn = whole[..each(1..whole.size)]
 
-  // NOTES.md has the cut that makes the next From line look quoted.
-  next = if torn.ends_with("\n>") { "" } else { whole }
+  // README.md has the cut that makes the next From line look quoted.
+  next = if torn.trim_end_chars(">").ends_with("\n") and torn.ends_with(">") { "" } else { whole }
   found = pieces("{second}{torn}{next}")
   expect found.filter(piece => piece.1 is not none).map(piece => piece.0) == [torn]
   expect found.map(piece => piece.0)

@@ -1021,7 +1021,8 @@ table IdField | text: Str {
 fn Route.delivery(self, sent: Str) -> Text {
   line = "From list@example.org Sun Jan  5 22:00:00 2020\n"
   message = sent.replace("\nMessage-ID: <", "\n{@id_field.text}<").replace("\nFrom ", "\n>From ")
-  whole = "{line}{">{line}".repeat(@relays)}Received: by example.org\n{message}\n"
+  earlier = List.filled_by(@relays, at => "{">".repeat(@relays - at)}{line}").join("")
+  whole = "{line}{earlier}Received: by example.org\n{message}\n"
   if @has_cr_lf { whole.replace("\n", "\r\n") } else { whole }
 }
 

@@ -153,3 +153,16 @@ test "a name, a comment, a later address or another line doesn't say who a post 
     )
   )
 }
+
+// How often each of a message's earlier From lines has been quoted.
+type QuoteCount = Int where 1 <= it <= 40
+
+test "earlier From lines, however they're quoted, change nothing that's read from a header" (
+  counts: List<QuoteCount>,
+) {
+  earlier = counts.map(count => "{">".repeat(count)}From b Tue Jan  5 21:29:00 2027\n").join("")
+  header = "From: Ann <ann@club>\nSubject: Saturn\nMessage-ID: <2@club>\nReferences: <1@club>"
+  (plain, relayed) = (delivery(header), delivery(earlier + header))
+  expect read(0, relayed, zone.Zone.new_utc())
+    == Post { ..read(0, plain, zone.Zone.new_utc()), bytes: relayed.bytes }
+}
