@@ -25,7 +25,7 @@ None.
 - An ID may be encoded (RFC 2047), and isn't read from a comment in `( )`. It needs no angle brackets if it has an `@` or is alone in its field, except where the field has both ordinary words and a bracketed ID.
 - A message's own ID is the first in its Message-ID fields. It marks an issue only if `@digest.invalid` is in lower case. An issue that comes back incomplete is set aside for that reason.
 - A reply doesn't wait for a message that hasn't arrived, or that was set aside.
-- Quoted `From ` lines just above a message's header are passed over, and published with it.
+- `From ` lines just above a message's header that are quoted with any number of `>` are passed over, and published with it.
 - In a date in mid-line, a zone is an offset such as `-0500`, or is spelled as zones are: three or four capitals that end in T, five that end in ST or DT, or one of a few others such as UTC and MSK. So `NEXT` passes for one, and `UNTIL` doesn't.
 - Two deliveries of one message are two posts, and a reply follows both.
 - A post's age comes from its `From ` line, in local time unless that names a zone. With no valid time, or one over 26 hours ahead, it's due at once.

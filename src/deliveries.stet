@@ -115,8 +115,7 @@ fn flaw_of(delivery: [u8]) -> Flaw? {
 fn size_as_sent(body: [u8]) -> Int {
   var size = 0, rest = body
   while rest.cut('\n') is (line, some(next)) {
-    quotes = line.skip(0, ">")
-    if quotes > 0 and line[quotes..].starts_with("From ") { size -= 1 }
+    if separator.begins_quoted(line) { size -= 1 }
     size += (line.strip_suffix("\r") else line).size + 2
     rest = next
   }

@@ -3,7 +3,6 @@
 import zone
 
 const marker = "From "
-const quoted_marker = ">From "
 const weekdays: List<Text> = ["Mon", "Tue", "Wed", "Thu", "Fri", "Sat", "Sun"]
 
 const months: List<Text> = [
@@ -83,17 +82,23 @@ pub fn are_stumps(bytes: [u8]) -> Bool {
   })
 }
 
+// Returns whether `bytes` begin with a From line that has been quoted, any number of times.
+pub fn begins_quoted(bytes: [u8]) -> Bool {
+  quotes = bytes.skip(0, ">")
+  quotes > 0 and bytes[quotes..].starts_with(marker)
+}
+
 // A message that one mailer pipes to another can keep its earlier separators, quoted, above its
 // header. Returns what follows them.
 pub fn skip_earlier(message: [u8]) -> [u8] {
   var rest = message
-  while rest.starts_with(quoted_marker) and rest.cut('\n').1 is some(next) { rest = next }
+  while begins_quoted(rest) and rest.cut('\n').1 is some(next) { rest = next }
   rest
 }
 
 // Returns whether `bytes` begin with an earlier separator, or with a field's name and its colon.
 fn starts_with_header(bytes: [u8]) -> Bool {
-  if bytes.starts_with(quoted_marker) { return true }
+  if begins_quoted(bytes) { return true }
   bytes.first() is some(first) and first.is_letter() and bytes.get(bytes.skip(0, name_bytes)) == ':'
 }
 
