@@ -1102,3 +1102,28 @@ test "a Content-Length counts under From lines that are quoted more than once" w
     expect set_aside() == [short]
   })
 }
+
+test "a cut delivery doesn't swallow a message whose header begins unusually" with scenarios {
+  first_line =
+    each("X-Spam+Score: 0", "1-Id: x", "Received : x", ">>From a Sun Jan  5 22:04:00 2020")
+  fields = "{first_line}\nFrom: Club <notices@example.org>\nSubject: Tonight is off"
+  with_mailbox(torn + club_post("notices@example.org", fields, "Cloud is coming in."), () => {
+    expect run_command("mbox out {never_overdue} {with_urgent}") == CommandResult {
+      stdout: "set aside incomplete-0001.mbox (it ends in its body)\n"
+        + "published issue-0001.eml (1 post)\n0 posts waiting\n",
+    }
+
+    expect set_aside() == [torn]
+    expect (try read_file("out/issue-0001.eml")).contains("1. Tonight is off (Club)\n")
+  })
+}
+
+test "a From line and a header that are pasted with a mark before each line are text"
+    with scenarios {
+  body = "This came back:\n|From bob@example.org Sun Jan  5 21:00:00 2020\n|Subject: Titan\n\nWhy?"
+  with_mailbox(club_post("bob@example.org", "Subject: An odd bounce", body), () => {
+    expect run_command("mbox out")
+      == CommandResult { stdout: "published issue-0001.eml (1 post)\n0 posts waiting\n" }
+    expect issued_messages() == [["Subject: An odd bounce\n\n{body}\n"]]
+  })
+}
