@@ -160,3 +160,22 @@ test "only a complete delivery's own ID makes it an issue that came back" {
   )
   expect flaw_of("{from_line}{fields}\n\ny\n\n") is none
 }
+
+test "a message is found by any first field, and by nothing else" {
+  blanks = each("", " ", " \t ")
+  (before, separator_line) = each((first[..first.size - 5], from_line), (first[..], "From ann\n"))
+  for code in 0..=255 {
+    byte = u8(code)
+    is_alphanumeric = byte is 'a'..='z' | 'A'..='Z' | '0'..='9'
+    is_in_name = 33 <= code <= 126 and byte != ':'
+    for (name, is_field) in [
+      (concat([[byte], "Id"]), is_alphanumeric),
+      (concat(["X", [byte], "Id"]), is_in_name or byte == ':'),  // X is a name too.
+    ] {
+      next = concat([separator_line, name, blanks, ": x\n\nFour stars.\n\n"])
+      mailbox = concat([before, next])
+      expect split(mailbox).map(delivery => delivery.bytes)
+        == if is_field { [before.bytes, next[..]] } else { [mailbox[..]] }
+    }
+  }
+}
