@@ -86,7 +86,7 @@ The mailer has taken an issue if it exits with 0. If it ends another way, can't 
 If an issue is always refused, run once with `--skip N`, with sending on or off. Its published file stays. If N isn't unsent, the run changes nothing and exits with 1.
 
 ## Incomplete deliveries
-A complete delivery has a `From ` line, a header, a blank line, a body and a closing blank line. Its body is as long as any Content-Length says, as it's stored or as it was sent with CR LF, and a multipart has its closing boundary. Anything else is moved, byte for byte, to `incomplete-NNNN.mbox`. The next message is still found if it begins in the middle of the broken line, so long as its `From ` line has a date. In mid-line, a date with any word besides its own parts, a zone or `remote from HOST` is just text. "Limits" lists the rare cuts that are misread.
+A complete delivery has a `From ` line, a header, a blank line, a body and a closing blank line. Its body is as long as any Content-Length says, as it's stored or as it was sent with CR LF, and a multipart has its closing boundary. Anything else is moved, byte for byte, to `incomplete-NNNN.mbox`. The next message is still found if it begins in the middle of the broken line, so long as its `From ` line has a date and a header follows. In mid-line, a date with any word besides its own parts, a zone or `remote from HOST` is just text. "Limits" lists the rare cuts that are misread.
 
 ## Issues that come back
 If the members' address also delivers to the mailbox, each sent issue comes back. A complete delivery whose own Message-ID ends in `@digest.invalid` is such an issue, and not a post. It's moved, byte for byte, to the next `incomplete-NNNN.mbox`, with the reason `it's an issue that came back`. That holds whatever its age or sender, with sending on or off. A reply to an issue is an ordinary post.
@@ -106,6 +106,8 @@ Don't edit the mailbox in between. If the next run finds that someone has, it le
 - A delivery that's cut just after the `>` at the start of a line makes the next `From ` line look quoted. The two are published as one post, or set aside as one if a Content-Length or a boundary shows the cut. So it is with any cut in mid-line, if the next `From ` line has no date, or has other words in its date.
 - A delivery that a power cut left with zeros in it, but with its end, is published. If the zeros cover its `From ` line, it's the tail of the post before.
 - A body that's cut at a blank line, to just the size that its Content-Length gives when line ends are counted as CR LF, is published.
+
+**A message is found by its first field,** if it follows a cut in mid-line or its `From ` line has no date. The next line has to be a quoted `From ` line or a header field. For this, a field's name begins with a letter or digit, goes on with any printable ASCII but space and colon, and may have blanks before its colon. A message that begins another way, as with `_Id: x`, is published as the tail of the delivery before. Text such as `10:30 sharp` passes for a field.
 
 **Whole messages that are set aside.**
 - A header with nothing after its blank line. A message with an empty body needs the mailbox's own closing blank line as well.

@@ -18,7 +18,7 @@ const irregular_zones: List<Text> = [
 const clock_bytes = ascii_set("0123456789:.")
 const parentheses = ascii_set("()")
 const blanks = ascii_set(" \t")
-const name_bytes = ascii_set_where(c => c.is_letter() or c.is_digit() or c is '-' | '_' | '.')
+const name_bytes = ascii_set_where(c => c is '!'..='~' and c != ':')
 
 // Postfix keeps a message's earlier separator in this header field, where it separates nothing.
 const saved_separator_field = "X-Mailbox-Line: "
@@ -97,9 +97,12 @@ pub fn skip_earlier(message: [u8]) -> [u8] {
 }
 
 // Returns whether `bytes` begin with an earlier separator, or with a field's name and its colon.
+// RFC 5322 lets a name begin with a mark too, but so does pasted mail, as in "|Subject: Titan".
 fn starts_with_header(bytes: [u8]) -> Bool {
   if begins_quoted(bytes) { return true }
-  bytes.first() is some(first) and first.is_letter() and bytes.get(bytes.skip(0, name_bytes)) == ':'
+  bytes.first() is some(first)
+    and (first.is_letter() or first.is_digit())
+    and bytes.get(bytes.skip(bytes.skip(0, name_bytes), blanks)) == ':'
 }
 
 // Returns the date, if `line` has the shape of a separator with one. A strict date has no word
