@@ -179,3 +179,8 @@ test "a message is found by any first field, and by nothing else" {
     }
   }
 }
+
+test "a multipart that's forwarded as a whole message has to be closed too" {
+  inner = "Content-Type: multipart/mixed; boundary=b\n\n--b\nContent-Type: image/png\n\n"
+  expect flaw_of("{from_line}Content-Type: message/rfc822\n\n{inner}") == :open_part
+}

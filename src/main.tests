@@ -1127,3 +1127,22 @@ test "a From line and a header that are pasted with a mark before each line are 
     expect issued_messages() == [["Subject: An odd bounce\n\n{body}\n"]]
   })
 }
+
+test "a multipart that quotes its closing boundary is published only if it's whole" with scenarios {
+  cut = club_post(
+    "eve@example.org",
+    "Subject: Mars\nContent-Type: multipart/mixed; boundary=\"=-=-=\"",
+    "--=-=-=\n\nYour post ended like this:\n> --=-=-=--\n\n"
+      + "--=-=-=\nContent-Type: image/png\nContent-Transfer-Encoding: base64",
+  )
+  with_mailbox(old_post(1) + cut, () => {
+    expect run_command("mbox out") == CommandResult {
+      stdout: "set aside incomplete-0001.mbox (its last MIME part isn't closed)\n"
+        + "published issue-0001.eml (1 post)\n0 posts waiting\n",
+    }
+
+    deliver("{cut}iVBORw0KGgo=\n--=-=-=--\n\n")
+    expect run_command("mbox out").stdout == "published issue-0002.eml (1 post)\n0 posts waiting\n"
+    expect set_aside() == [cut] and issues() == [["Saturn"], ["Mars"]]
+  })
+}
