@@ -184,3 +184,37 @@ test "a multipart that's forwarded as a whole message has to be closed too" {
   inner = "Content-Type: multipart/mixed; boundary=b\n\n--b\nContent-Type: image/png\n\n"
   expect flaw_of("{from_line}Content-Type: message/rfc822\n\n{inner}") == :open_part
 }
+
+// A line inside a multipart whose boundary is "b". None of them closes it.
+table PartLine | text: Str {
+  plain        | "Clear skies."
+  blank        | ""
+  next_part    | "--b"
+  quoted       | "> --b--"
+  indented     | " --b--"
+  mentioned    | "It ended in --b--"
+  longer_rule  | "---b--"
+  other_end    | "--bb--"
+}
+
+type PartLines = List<PartLine> where it.size <= 12
+type ForwardCount = Int where 0 <= it <= 3
+
+test "a multipart is whole just if it isn't cut, whatever it says and however it's forwarded" (
+  lines: PartLines,
+  forwards: ForwardCount,
+  has_cr_lf: Bool,
+) {
+  ending = if has_cr_lf { "\r\n" } else { "\n" }
+  top = (from_line + "Content-Type: message/rfc822\n\n".repeat(forwards)).replace("\n", ending)
+  text = lines.map(line => "{line.text}\n").join("")
+  multipart = "Content-Type: multipart/mixed; boundary=b\n\n{text}--b--\n\n".replace("\n", ending)
+  expect flaw_of(top + multipart) is none
+  for size in 1..multipart.size { expect flaw_of(top + multipart[..size]) is not none }
+}
+
+test "an encoded message's boundary isn't looked for, since it isn't stored as it's spelled" {
+  outer = "Content-Type: message/rfc822\nContent-Transfer-Encoding: quoted-printable\n\n"
+  inner = "Content-Type: multipart/mixed; boundary=3D\"=3Db\"\n\n--=3Db\n\none\n--=3Db--\n\n"
+  expect flaw_of("{from_line}{outer}{inner}") is none
+}
