@@ -86,7 +86,7 @@ The mailer has taken an issue if it exits with 0. If it ends another way, can't 
 If an issue is always refused, run once with `--skip N`, with sending on or off. Its published file stays. If N isn't unsent, the run changes nothing and exits with 1.
 
 ## Incomplete deliveries
-A complete delivery has a `From ` line, a header, a blank line, a body and a closing blank line. Its body is as long as any Content-Length says, as it's stored or as it was sent with CR LF, and a multipart has its closing boundary. Anything else is moved, byte for byte, to `incomplete-NNNN.mbox`. The next message is still found if it begins in the middle of the broken line, so long as its `From ` line has a date and a header follows. In mid-line, a date with any word besides its own parts, a zone or `remote from HOST` is just text. "Limits" lists the rare cuts that are misread.
+A complete delivery has a `From ` line, a header, a blank line, a body and a closing blank line. Its body is as long as any Content-Length says, as it's stored or as it was sent with CR LF, and a multipart has its closing boundary at the start of a line, even inside a `message/rfc822` post. Anything else is moved, byte for byte, to `incomplete-NNNN.mbox`. The next message is still found if it begins in the middle of the broken line, so long as its `From ` line has a date and a header follows. In mid-line, a date with any word besides its own parts, a zone or `remote from HOST` is just text. "Limits" lists the rare cuts that are misread.
 
 ## Issues that come back
 If the members' address also delivers to the mailbox, each sent issue comes back. A complete delivery whose own Message-ID ends in `@digest.invalid` is such an issue, and not a post. It's moved, byte for byte, to the next `incomplete-NNNN.mbox`, with the reason `it's an issue that came back`. That holds whatever its age or sender, with sending on or off. A reply to an issue is an ordinary post.
@@ -102,7 +102,7 @@ Don't edit the mailbox in between. If the next run finds that someone has, it le
 **An issue that comes back is known only by its Message-ID.** A bounce or a forward that has another is still a post, and is published with the issue inside it. Another folder's issue is set aside too, so one digest can't be fed into another.
 
 **Cuts that are misread.** A mailbox doesn't record whether a delivery finished, and these look just like their opposites.
-- Plain text that's cut at a paragraph break, or just after one where it reads like the start of `From `, looks whole, and is published up to the break.
+- Plain text that's cut at a paragraph break, or just after one where it reads like the start of `From `, looks whole, and is published up to the break. So does a multipart, if an earlier line of its text begins with its own closing boundary.
 - A delivery that's cut just after the `>` at the start of a line makes the next `From ` line look quoted. The two are published as one post, or set aside as one if a Content-Length or a boundary shows the cut. So it is with any cut in mid-line, if the next `From ` line has no date, or has other words in its date.
 - A delivery that a power cut left with zeros in it, but with its end, is published. If the zeros cover its `From ` line, it's the tail of the post before.
 - A body that's cut at a blank line, to just the size that its Content-Length gives when line ends are counted as CR LF, is published.

@@ -98,17 +98,27 @@ fn flaw_of(delivery: [u8]) -> Flaw? {
     return :short_body
   }
 
-  if headers.content_type().starts_with("multipart/")
-      and headers.param_lossy("content-type", "boundary") is some(boundary)
-      and not body.contains("--{boundary}--") {
-    return :open_part
-  }
-
+  if is_left_open(headers, body) { return :open_part }
   if message_ids.own(headers) is some(id) and id.ends_with(message_ids.issue_ending) {
     return :returned
   }
 
   none
+}
+
+// Returns whether a message, or the one that's its whole body, is a multipart that isn't closed.
+fn is_left_open(outer_headers: mime.Headers, outer_body: [u8]) -> Bool {
+  var headers = outer_headers, body = outer_body
+  while headers.content_type() == "message/rfc822" and headers.transfer_encoding() is :identity {
+    mail = separator.skip_earlier(body)
+    headers = mime.Headers.parse(mail)
+    body = mail[headers.raw.size..]
+  }
+
+  headers.content_type().starts_with("multipart/")
+    and headers.param_lossy("content-type", "boundary") is some(boundary)
+    and not body.starts_with("--{boundary}--")
+    and not body.contains("\n--{boundary}--")
 }
 
 // A sender's Content-Length counts a CR on every line, and none of the mailbox's quoting.

@@ -35,6 +35,8 @@ drain("one-circle", [post(number, (number + 1) % COUNT) for number in range(COUN
 drain("one-id", [post(0, 0)] * COUNT)
 drain("attachment", [post(0, 1, ("F" * 76 + "\n") * 600_000)])
 drain("long-lines", [post(0, 1, f"x{piece * 500_000}\n") for piece in PIECES])
+WRAPPER = "Content-Type: message/rfc822\n"
+drain("forwards", [post(0, 1, f"{WRAPPER}\n" * 1_000_000).replace("\n\n", f"\n{WRAPPER}\n", 1)])
 
 SENDING = ["--mailer", "true", "--from", "digest@club", "--to", "members@club"]
 drain("many-sent", [post(number, number) for number in range(COUNT)], SENDING)
