@@ -1146,3 +1146,23 @@ test "a multipart that quotes its closing boundary is published only if it's who
     expect set_aside() == [cut] and issues() == [["Saturn"], ["Mars"]]
   })
 }
+
+// ## What a killed run leaves
+
+fn has_half_saved_copy() -> Bool {
+  hidden_files().any(name => name.contains("unsent") and name.ends_with(".saving~"))
+}
+
+test "a half-saved copy of an issue is removed by a run with sending off" with scenarios {
+  with_mailbox(old_post(1), () => {
+    write_file("out/notes", "")
+    scenarios.set_disk_fault(:slow(100ms))
+    process = scenarios.start_command("mbox out {with_sendmail}")
+    while not has_half_saved_copy() { scenarios.wait(50ms) }
+    process.signal(:kill)
+    scenarios.set_disk_fault(:ok)
+
+    expect run_command("mbox out").exit_code == 0
+    expect hidden_files() == [".state"]
+  })
+}
