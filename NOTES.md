@@ -19,6 +19,7 @@ None.
 13. Urgent posts go ahead of the other mail, and share their issues only with the posts that rules 2 and 6 call for.
 14. `--urgent` changes nothing in a run that finds no urgent post.
 15. An issue that comes back with its Message-ID is kept intact, and never published or sent again.
+16. Once a run has succeeded, nothing half saved is left in the folder. Files that the program didn't make stay.
 
 ## Other rules
 - A post answers every ID in its In-Reply-To and References, compared exactly. An address in angle brackets there counts as an ID. Subjects don't link posts.
@@ -36,6 +37,7 @@ None.
 - Numbers go on from the highest that was ever used or is in the folder, so a file named issue-0041.eml makes the next issue 42. A run that would need a number above 2^63 - 1 fails, and removes nothing.
 - Blank lines at the top of the mailbox are dropped. So are zeros that a second power cut leaves exactly where a run's own filler was.
 - A missing mailbox is an error. So is a file with no delivery in it, which is left alone unless it has only zeros and cut-off `From ` lines.
+- A run with `--no-dot-lock` doesn't clear up a killed run's MAILBOX.lock, whole or half saved. The next run without it does.
 - Another program's MAILBOX.lock is broken once it's 20 minutes old, and one of this program's as soon as its run has died.
 - After SIGTERM, SIGINT or SIGHUP, a run that has the locks gets a minute to finish. That includes a mailer that's running, but it starts no other.
 - A folder with an interrupted run refuses any other mailbox, even with `--abandon`. Always use the same folder for a mailbox, since its recovery is kept there.

@@ -92,7 +92,7 @@ A complete delivery has a `From ` line, a header, a blank line, a body and a clo
 If the members' address also delivers to the mailbox, each sent issue comes back. A complete delivery whose own Message-ID ends in `@digest.invalid` is such an issue, and not a post. It's moved, byte for byte, to the next `incomplete-NNNN.mbox`, with the reason `it's an issue that came back`. That holds whatever its age or sender, with sending on or off. A reply to an issue is an ordinary post.
 
 ## Crashes
-Mailers have to take at least one of the three locks that the program takes: fcntl, flock or MAILBOX.lock. If MAILBOX is a symbolic link, there's a .lock beside the link and another beside the file. The mailbox is rewritten in place, so it keeps its owner and mode, and a mailer may already have it open. After a kill or a power cut it may be half rewritten. Mail can still be appended, and the next run finishes the job and keeps that mail. Mailers that use MAILBOX.lock may have to wait for that run.
+Mailers have to take at least one of the three locks that the program takes: fcntl, flock or MAILBOX.lock. If MAILBOX is a symbolic link, there's a .lock beside the link and another beside the file. The mailbox is rewritten in place, so it keeps its owner and mode, and a mailer may already have it open. After a kill or a power cut it may be half rewritten. Mail can still be appended, and the next run finishes the job and keeps that mail. Mailers that use MAILBOX.lock may have to wait for that run. The next run that succeeds also leaves no half-saved file of the killed one in FOLDER, with sending on or off. Files that the program didn't make stay.
 
 Don't edit the mailbox in between. If the next run finds that someone has, it leaves the mailbox alone and fails. To go on, delete from the mailbox the posts that are already in issues, and run once with `--abandon`. That saves the posts that were to stay as `rescued-NNNN.mbox`. Append any that the mailbox has lost.
 
@@ -142,6 +142,7 @@ All the rules share these gaps, which are only tested:
 | **Urgent posts.** All that a run finds are in its first new issues, in their usual order. Any other post there is in a conversation that fits and has an urgent post, or is answered by an urgent post, directly or through others. The rest is planned as if it were all the mail, so with no urgent post the plan is the usual one. | Reading the address from a `From:` field, which decides whether a post is urgent. |
 | **An issue's text.** After the contents list come its posts and no others, each once, in order, and unchanged but for the mailbox's `From ` line, closing line and `>` quoting. | The issue's header and contents list, and that a mail program reads it all back. |
 | **Publishing.** Files are saved durably before they're committed. Only a committed file is given its name, and never over another file. One is discarded only if it's uncommitted, or is a second name for the published file. A new file's number is above every one of its kind in the folder's record. | That the folder's record reads back, and that numbers go on from the files in the folder. |
+| **Clearing up.** A run that succeeds has looked for a killed run's leftovers. That removes only `.sending` and files whose names begin with two dots, so never the folder's record, a copy, or a staged or published file. | That it finds every leftover, and spares other programs' files. Tests kill a run at each file operation. |
 | **Removal.** Whatever the mailbox holds, removing posts overwrites only bytes that were read or written for that removal, and cuts off only zeros. If those bytes are intact after a crash, the removal goes on, and keeps what has been appended. The mailbox is changed only after publishing has ended without an error. A step is recorded as done only once it's synced. A removal is given up only with `--abandon`, and only if the mailbox isn't as a crash could have left it. | What a crash or a power cut can leave on the disk, and what `--abandon` rescues. |
 | **Locks.** A run gets the mailbox only after it has taken the flock and fcntl locks, and its dot locks if it uses them. | What the dot locks are named and which are stale, that it holds the locks to the end, that they keep mailers out, and that the folder's lock keeps other runs out. test/mailers.py races the built program against mailers of each kind, and kills it at random. |
 | **What's to be sent.** An issue is committed along with a durable copy if sending is on. No other file is given a copy. Publishing discards a copy only if its issue is uncommitted. | That the copies are found again, that an uncommitted one is always discarded, and that Message-IDs differ. |

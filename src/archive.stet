@@ -7,12 +7,15 @@
 // An issue that's to be sent is staged with a hidden copy, which the same save commits. The issue
 // is unsent for just as long as that copy is there, whatever becomes of the published file.
 import bytes { Bytes }
+import file_trees
 import io
 import tasks
 import ./removal { Removal }
 
 const staged_prefix = ".staged-"
 const copy_prefix = ".unsent-"
+const message_name = ".sending"
+const state_name = ".state"
 
 pub table Kind | extension: Str {
   issue        | ".eml"
@@ -100,6 +103,30 @@ pub fn Archive.open(folder: Path, wait: Duration) -> Archive {
   var used = state.committed
   for item in io.list_names(folder).filter_map(name => Item.parse(name)) { used.include(item) }
   Archive { folder, lock, state, used }
+}
+
+// Removes what a killed run was still writing or sending. `file_changes.remove_temps` would take
+// other programs' files too.
+pub fn Archive.remove_leftovers(self) {
+  claim never uses files except [files.read, io.remove]
+  claim before io.remove(removed, _) {
+    last is_leftover(name) returned true and removed == @path_of(name)
+  }
+
+  for name in io.list_names(@folder) {
+    if is_leftover(name) { io.remove(@path_of(name)) }
+  }
+}
+
+// `io.save` writes a file as .NAME.TAG.saving~, and then renames it.
+fn is_leftover(name: Str) -> Bool {
+  // The state, the copies, and the staged and published files never begin with two dots.
+  claim if result { name == ".sending" or name.starts_with("..") }
+
+  if name == message_name { return true }
+  if not (name.starts_with("..") and file_trees.is_unfinished(name)) { return false }
+  target = name[1..].trim_suffix(".saving~").cut_last('.').0
+  target == state_name or staged_item(target) is not none or copy_number(target) is not none
 }
 
 pub fn Archive.pending(self) -> read Pending? { @state.pending }
@@ -198,7 +225,7 @@ pub fn Archive.publish(self, on_published: fn(Item)) {
     if number > @state.committed.issue { io.remove(copy_path(@folder, number)) }
   }
 
-  staged = names.filter_map(name => Item.parse(try name.strip_prefix(staged_prefix)))
+  staged = names.filter_map(name => staged_item(name))
   for item in staged.sorted_by(item => item.number) {
     from = @staged_path(item)
     to = @published_path(item)
@@ -287,25 +314,29 @@ pub fn Archive.settle(self, number: Int) {
   io.remove(copy_path(@folder, number))
 }
 
-fn Archive.message_path(self) -> Path { "{@folder}/.sending" }
+fn Archive.message_path(self) -> Path { @path_of(message_name) }
 
 // A copy's name has no extension, so that it isn't swept up with the published files.
 fn copy_name(number: Int) -> Text { "{copy_prefix}{number.zero_pad(4)}" }
 
 fn copy_path(folder: Path, number: Int) -> Path { "{folder}/{copy_name(number)}" }
 
-fn copies_among(names: [Text]) -> List<Int> {
-  names.filter_map(name => {
-    number = try (try name.strip_prefix(copy_prefix)).parse_digits(10)
-    if copy_name(number) == name { number } else { none }
-  })
+fn copy_number(name: Str) -> Int? {
+  number = try (try name.strip_prefix(copy_prefix)).parse_digits(10)
+  if copy_name(number) == name { number } else { none }
 }
+
+fn copies_among(names: [Text]) -> List<Int> { names.filter_map(name => copy_number(name)) }
+
+fn staged_item(name: Str) -> Item? { Item.parse(try name.strip_prefix(staged_prefix)) }
+
+fn Archive.path_of(self, name: Str) -> Path { "{@folder}/{name}" }
 
 fn Archive.staged_path(self, item: Item) -> Path { "{@folder}/{staged_prefix}{item.name()}" }
 
 fn Archive.published_path(self, item: Item) -> Path { "{@folder}/{item.name()}" }
 
-fn state_path(folder: Path) -> Path { "{folder}/.state" }
+fn state_path(folder: Path) -> Path { "{folder}/{state_name}" }
 
 fn load(folder: Path) -> State {
   saved = io.read(state_path(folder)) catch io.Error { reason: :missing, .. } { return State {} }

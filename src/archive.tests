@@ -115,3 +115,13 @@ test "unsent issues are in order of number, and a name that's only like a copy's
   for _ in 0..2 { stage_one(:issue, should_commit: true, id_line: "ID\n") }
   expect unsent() == [9999, 10_000]
 }
+
+test "a half-saved file of any kind and number is a leftover, and the finished one isn't" (
+  kind: Kind,
+  number: Size,
+) {
+  name = each(".state", ".staged-{Item { kind, number }.name()}", copy_name(number))
+
+  // A save takes another tag if its usual name is in use.
+  expect is_leftover(".{name}.0123456789abcdef{each("", "-2")}.saving~") and not is_leftover(name)
+}

@@ -66,6 +66,7 @@ pub fn run(
     Mailbox.sync,
     archive.peek_unsent,
     Archive.open,
+    Archive.remove_leftovers,
     Archive.stage,
     Archive.commit,
     Archive.publish,
@@ -89,6 +90,9 @@ pub fn run(
 
   claim before sending.skip(_, skips) { skips == rules.skips and mailbox.with_locks returned _ }
   claim if succeeds and rules.mailer is not none { sending.send returned _ }
+
+  // A run that succeeds has cleared up after any that was killed, with sending on or off.
+  claim if succeeds { Archive.remove_leftovers returned _ }
 
   // A run that succeeds has looked at the mailbox, and finished what it began.
   claim if succeeds {
@@ -124,6 +128,7 @@ fn drain_and_send(
 ) {
   proved require archive.staged.size == 0
 
+  archive.remove_leftovers()
   mailbox.with_locks(location, wait, locked => {
     recover(locked, name, rules, edit archive, edit report)
     waiting = begin(locked, name, rules, edit archive, edit report)
