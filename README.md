@@ -103,7 +103,7 @@ Don't edit the mailbox in between. If the next run finds that someone has, it le
 
 **Cuts that are misread.** A mailbox doesn't record whether a delivery finished, and these look just like their opposites.
 - Plain text that's cut at a paragraph break, or just after one where it reads like the start of `From `, looks whole, and is published up to the break. So does a multipart, if an earlier line of its text begins with its own closing boundary.
-- A delivery that's cut just after the `>` at the start of a line makes the next `From ` line look quoted. The two are published as one post, or set aside as one if a Content-Length or a boundary shows the cut. So it is with any cut in mid-line, if the next `From ` line has no date, or has other words in its date.
+- A delivery that's cut just after the `>` at the start of a line makes the next `From ` line look quoted. The two are published as one post, or set aside as one if a Content-Length or a boundary shows the cut. So it is with a cut just after `X-Mailbox-Line: `, where Postfix keeps an earlier `From ` line, and with any cut in mid-line if the next `From ` line has no date, or has other words in its date.
 - A delivery that a power cut left with zeros in it, but with its end, is published. If the zeros cover its `From ` line, it's the tail of the post before.
 - A body that's cut at a blank line, to just the size that its Content-Length gives when line ends are counted as CR LF, is published.
 
@@ -111,6 +111,7 @@ Don't edit the mailbox in between. If the next run finds that someone has, it le
 
 **Whole messages that are set aside.**
 - A header with nothing after its blank line. A message with an empty body needs the mailbox's own closing blank line as well.
+- A message whose Content-Length counts CR LF, if a footer was added on the way that still leaves its stored body short of that.
 - A multipart that its sender didn't close, or whose boundary has a non-ASCII byte, an encoded word or a trailing space and so isn't found.
 - The first part of a message that has a line ending in a dated `From ` line, and a header field on the next line. It looks like two deliveries. **The rest of that line, from `From ` on, is dropped,** and what follows it is published. Pasting a message's source with a space before its `From ` does this, and so does `When: From dusk Sat Jan 9 18:30 2027` above `Where: Hill Farm`.
 
@@ -133,7 +134,7 @@ All the rules share these gaps, which are only tested:
 
 | Proved | Where the proof stops, and tests take over |
 |-|-|
-| **Splitting.** The deliveries, put together, are the mailbox's bytes, apart from blank lines at its top. One is taken for complete only if it begins with `From ` and ends with a blank line. | That the cuts fall between messages, and which deliveries are complete. Tests cut a few sample deliveries at every byte. |
+| **Splitting.** The deliveries, put together, are the mailbox's bytes, apart from blank lines at its top. One is taken for a post only if it begins with `From ` and ends with a blank line. | That the cuts fall between messages, and which deliveries are complete. Tests cut a few sample deliveries at every byte. |
 | **What a run commits loses and repeats nothing.** Each incomplete delivery or returned issue is in a file of its own, byte for byte. Each other delivery is either in one issue, or among the posts that are to stay, which keep their bytes and their order. | That every committed file then appears in the folder, under the right name, before its mail is removed. |
 | **Issues that come back.** No message whose ID ends in `@digest.invalid` is taken for a post. | Reading that ID from a header, that every sent issue has one, and that no post is taken for an issue. |
 | **Reading order.** A reply comes after each waiting post whose ID it names, in the same issue or one with a higher number, and isn't published while that post stays. The one exception is posts that answer each other in a circle, which share an issue. | Reading the IDs from a header, and the order of posts that don't answer each other. |
