@@ -79,7 +79,8 @@ fn add(edit deliveries: List<Delivery>, bytes: [u8]) {
 }
 
 fn flaw_of(delivery: [u8]) -> Flaw? {
-  claim if result is none { is_framed(delivery) and not is_issue(delivery) }
+  claim if result is none | some(:returned) { is_framed(delivery) }
+  claim if result is none { not is_issue(delivery) }
 
   (line, some(rest)) = delivery.cut('\n') else return :no_separator
   if separator.find(line, rest) != 0 { return :no_separator }
