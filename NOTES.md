@@ -24,7 +24,7 @@ None.
 ## Other rules
 - A post answers every ID in its In-Reply-To and References, compared exactly. An address in angle brackets there counts as an ID. Subjects don't link posts.
 - An ID may be encoded (RFC 2047), and isn't read from a comment in `( )`. It needs no angle brackets if it has an `@` or is alone in its field, except where the field has both ordinary words and a bracketed ID.
-- A message's own ID is the first in its Message-ID fields. It marks an issue only if `@digest.invalid` is in lower case. An issue that comes back incomplete is set aside for that reason.
+- A message's own ID is the first in its Message-ID fields. It marks an issue only if `@digest.invalid` is in lower case. An issue that's cut off on its way back is reported like any other incomplete delivery.
 - A reply doesn't wait for a message that hasn't arrived, or that was set aside.
 - `From ` lines just above a message's header that are quoted with any number of `>` are passed over, and published with it.
 - In a date in mid-line, a zone is an offset such as `-0500`, or is spelled as zones are: three or four capitals that end in T, five that end in ST or DT, or one of a few others such as UTC and MSK. So `NEXT` passes for one, and `UNTIL` doesn't.
