@@ -33,7 +33,7 @@ set aside incomplete-0001.mbox (it ends in its body)
 published issue-0001.eml (2 posts)
 0 posts waiting
 ```
-tmp/issues/issue-0001.eml is a MIME digest with no addresses. It has each post in full, after this list:
+tmp/issues/issue-0001.eml is a MIME digest with no addresses. It has each post in full, with all its header fields, after this list:
 ```text
 Observing reports, issue 1
 2 posts in 1 conversation
@@ -67,7 +67,7 @@ tmp/main tmp/club tmp/issues --urgent notices@example.org --urgent alerts@exampl
 ```
 A post is *urgent* if the first address in its first `From:` field is one of these, ignoring ASCII case. The display name and the mailbox's `From ` line don't count, and nothing checks that the field is honest. ADDRESS has the same form as for `--from`, and sending may be on or off. An incomplete delivery is set aside, whoever sent it.
 
-A run publishes the urgent posts that it finds, whatever their age, in its first new issue, and in further ones if `--max-size` calls for that. They keep their usual order, and other posts don't fill up those issues. The rest of the mail is then published or left waiting as if it were all that the mailbox held.
+A run publishes the urgent posts that it finds, whatever their age, in its first new issue, and in further ones if `--max-size` calls for that. They keep their usual order, and other posts don't fill up those issues. The rest of the mail is then grouped, ordered and published or left waiting as if it were all that the mailbox held.
 
 **An urgent post can take others along.** If its conversation fits in an issue, all of that goes with it. If not, just the waiting posts that it answers do, directly or through others, so that it's never read before them.
 
@@ -79,7 +79,7 @@ tmp/main tmp/club tmp/issues --mailer /usr/sbin/sendmail --from digest@example.o
 ```
 An issue that's made with sending on is *unsent* until the mailer takes it, and the folder keeps a hidden copy until then. Nothing else is ever sent. PROGRAM is a path, or a name on PATH. An address is printable ASCII with text on both sides of one `@`. It has no space and none of `,;<>()"\`, and doesn't begin with `-`.
 
-Once it has unlocked the mailbox, a run with sending on hands over each unsent issue, lowest number first, and reports it as `sent issue-0043.eml`. A run that has already failed sends nothing. It starts `PROGRAM -i -f FROM -- TO`, with no shell. The input is the lines `From`, `To`, `Reply-To` if given and `Message-ID`, and then the issue as it was published. The addresses are this run's, and the Message-ID is the same on every try. The mailer's standard output is dropped, and its standard error is passed on. Other runs wait for the folder meanwhile, up to `--wait`.
+Once it has unlocked the mailbox, a run with sending on hands over each unsent issue, lowest number first, and reports it as `sent issue-0043.eml`. A run that has already failed sends nothing. It starts `PROGRAM -i -f FROM -- TO`, with no shell. The input is the lines `From`, `To`, `Reply-To` if given and `Message-ID`, and then the issue as it was published, even if its file has been edited since. The addresses are this run's, and the Message-ID is the same on every try. The mailer's standard output is dropped, and its standard error is passed on. Other runs wait for the folder meanwhile, up to `--wait`.
 
 The mailer has taken an issue if it exits with 0. If it ends another way, can't be started or outlasts `--send-wait`, the run says why, sends no more and exits with 75. The next run with sending on tries again, and new issues are still published. While any are unsent, a run's last line counts them, even with sending off.
 
@@ -89,7 +89,7 @@ If an issue is always refused, run once with `--skip N`, with sending on or off.
 A complete delivery has a `From ` line, a header, a blank line, a body and a closing blank line. Its body is as long as any Content-Length says, as it's stored or as it was sent with CR LF, and a multipart has its closing boundary at the start of a line, even inside a `message/rfc822` post. Anything else is moved, byte for byte, to `incomplete-NNNN.mbox`. The next message is still found if it begins in the middle of the broken line, so long as its `From ` line has a date and a header follows. In mid-line, a date with any word besides its own parts, a zone or `remote from HOST` is just text. "Limits" lists the rare cuts that are misread.
 
 ## Issues that come back
-If the members' address also delivers to the mailbox, each sent issue comes back. A complete delivery whose own Message-ID ends in `@digest.invalid` is such an issue, and not a post. It's moved, byte for byte, to the next `incomplete-NNNN.mbox`, with the reason `it's an issue that came back`. That holds whatever its age or sender, with sending on or off. A reply to an issue is an ordinary post.
+If the members' address also delivers to the mailbox, each sent issue comes back. A complete delivery whose own Message-ID ends in `@digest.invalid` is such an issue, and not a post. It's moved, byte for byte, to the next `incomplete-NNNN.mbox`, with the reason `it's an issue that came back`. That holds whatever its age or sender, with sending on or off. An issue that's cut off on its way back is reported like any other incomplete delivery. A reply to an issue is an ordinary post.
 
 ## Crashes
 Mailers have to take at least one of the three locks that the program takes: fcntl, flock or MAILBOX.lock. If MAILBOX is a symbolic link, there's a .lock beside the link and another beside the file. The mailbox is rewritten in place, so it keeps its owner and mode, and a mailer may already have it open. After a kill or a power cut it may be half rewritten. Mail can still be appended, and the next run finishes the job and keeps that mail. Mailers that use MAILBOX.lock may have to wait for that run. The next run that succeeds also leaves no half-saved file of the killed one in FOLDER, with sending on or off. Files that the program didn't make stay.
