@@ -75,6 +75,37 @@ test "full issues are published, and the rest waits until it's overdue" with sce
   })
 }
 
+test "an issue is due at just the size that the mailbox stores" with scenarios {
+  with_mailbox(from_ann() + from_bob(), () => {
+    expect run_command("mbox out {never_overdue} --max-size 314")
+      == CommandResult { stdout: "2 posts waiting\n" }
+    expect run_command("mbox out {never_overdue} --max-size 313")
+      == CommandResult { stdout: "published issue-0001.eml (2 posts)\n0 posts waiting\n" }
+  })
+}
+
+test "posts that answer each other share an issue, however small it should be" with scenarios {
+  answers_bob = "In-Reply-To: <2@example.org>"
+  fields = "From: Cy <cy@example.org>\nSubject: Re: Saturn\nMessage-ID: <3@example.org>"
+  reply = club_post("cy@example.org", "{fields}\n{answers_bob}", "And Rhea.")
+  with_mailbox(reply + from_ann("\n{answers_bob}") + from_bob(), () => {
+    expect run_command("mbox out --max-size 1") == CommandResult {
+      stdout: "published issue-0001.eml (2 posts)\npublished issue-0002.eml (1 post)\n0 posts waiting\n",
+    }
+
+    expect issued_messages()[1][0].ends_with("And Rhea.\n")
+  })
+}
+
+test "a post whose From line has no date is due at once, and takes others along" with scenarios {
+  undated = "From cy@example.org\nFrom: Cy <cy@example.org>\nSubject: M42\n"
+    + "Message-ID: <3@example.org>\n\nFour stars in the Trapezium.\n\n"
+  with_mailbox(from_ann() + undated, () => {
+    expect run_command("mbox out {never_overdue}")
+      == CommandResult { stdout: "published issue-0001.eml (2 posts)\n0 posts waiting\n" }
+  })
+}
+
 test "an incomplete delivery is set aside even if no issue is due" with scenarios {
   (first, half, reply) = (mail("a"), copy mail("b")[..150], mail("c", answers: "b"))
   with_mailbox(first + half + reply, () => {
@@ -84,11 +115,25 @@ test "an incomplete delivery is set aside even if no issue is due" with scenario
   })
 }
 
+test "each incomplete delivery gets a file and a reason of its own" with scenarios {
+  cut = "From cy@example.org Sun Jan  5 22:00:00 2020\nFrom: Cy <cy@example.org>\nSubj"
+  stump = "From di@exam"
+  with_mailbox("{cut}{from_ann()}{stump}", () => {
+    expect run_command("mbox out {never_overdue}") == CommandResult {
+      stdout: "set aside incomplete-0001.mbox (it ends in its header)\n"
+        + "set aside incomplete-0002.mbox (it has no whole From line)\n1 post waiting\n",
+    }
+
+    expect set_aside() == [cut, stump] and read_file("mbox") == from_ann()
+  })
+}
+
 test "a file that isn't a mailbox is left alone" with scenarios {
-  with_mailbox("Friday: star party\n", () => {
+  contents = each("Friday: star party\n", "Friday: star party\nBring a flask.\n")
+  with_mailbox(contents, () => {
     expect run_command("mbox out")
       == CommandResult { exit_code: 1, stderr: "digest: \"mbox\" isn't a mailbox\n" }
-    expect read_file("mbox") == "Friday: star party\n"
+    expect read_file("mbox") == contents
     expect run_command("typo out")
       == CommandResult { exit_code: 1, stderr: "digest: \"typo\": no such file or folder\n" }
   })
@@ -131,10 +176,11 @@ test "stumps alone are set aside, but not when they're the start of some other f
 test "a mailbox that stays locked is left for later" with scenarios {
   with_mailbox(mail("a"), () => {
     write_file("mbox.lock", "4711\n")
-    expect run_command("mbox out --max-age 0s")
+    expect run_command("mbox out --max-age 0s {each("", "--wait 0s")}")
       == CommandResult { exit_code: 75, stderr: "digest: \"mbox\": it's busy\n" }
     expect issues().is_empty()
-    expect run_command("mbox out --max-age 0s --no-dot-lock").exit_code == 0
+    expect run_command("mbox out --max-age 0s --no-dot-lock")
+      == CommandResult { stdout: "published issue-0001.eml (1 post)\n0 posts waiting\n" }
     expect issues() == [["a"]]
   })
 }
@@ -839,6 +885,16 @@ const never_overdue = "--max-age 876000h"
 // Returns a post as the ticket's cases write them.
 fn club_post(sender: Str, fields: Str, body: Str) -> Text {
   "From {sender} Sun Jan  5 22:10:00 2020\n{fields}\n\n{body}\n\n"
+}
+
+fn from_ann(more_fields: Str = "") -> Text {
+  fields = "From: Ann <ann@example.org>\nSubject: Saturn\nMessage-ID: <1@example.org>{more_fields}"
+  club_post("ann@example.org", fields, "The rings are opening again.")
+}
+
+fn from_bob() -> Text {
+  fields = "From: Bob <bob@example.org>\nSubject: Re: Saturn\nMessage-ID: <2@example.org>"
+  club_post("bob@example.org", "{fields}\nIn-Reply-To: <1@example.org>", "Titan too.")
 }
 
 fn notice(id: Int, subject: Str = "Tonight is off", body: Str = "Cloud is coming in.") -> Text {
