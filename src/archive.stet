@@ -17,6 +17,8 @@ const copy_prefix = ".unsent-"
 const message_name = ".sending"
 const state_name = ".state"
 
+// A kind's name begins its files' names. `incomplete` is for all that's set aside, which includes
+// an issue that came back whole.
 pub table Kind | extension: Str {
   issue        | ".eml"
   incomplete   | ".mbox"

@@ -5,17 +5,31 @@ import ./separator
 
 const line_endings = ascii_set("\r\n")
 
-pub data Delivery { bytes: [u8], flaw: Flaw? }
+pub data Delivery { bytes: [u8], kind: Kind }
 
-// Why a delivery is incomplete. An issue that came back is whole, but counts as incomplete so that
-// it's set aside in the same way.
+pub type Kind =
+  | post
+  | returned_issue  // A sent issue that was delivered back to the mailbox, whole.
+  | incomplete(Flaw)
+
+// Why a delivery is incomplete.
 pub table Flaw | description: Str {
   no_separator | "it has no whole From line"
   no_body      | "it ends in its header"
   no_ending    | "it ends in its body"
   short_body   | "it's shorter than its Content-Length"
   open_part    | "its last MIME part isn't closed"
-  returned     | "it's an issue that came back"
+}
+
+fn Kind.is_complete(self) -> Bool { self is not :incomplete(_) }
+
+// Returns what the user is told about a delivery that's set aside, which is any but a post.
+pub fn Kind.reason_to_set_aside(self) -> Str? {
+  match self {
+    :post => none
+    :returned_issue => "it's an issue that came back"
+    :incomplete(flaw) => flaw.description
+  }
 }
 
 // Returns the deliveries in order.
@@ -70,28 +84,43 @@ fn add(edit deliveries: List<Delivery>, bytes: [u8]) {
 
   var end = bytes.size
   while end > 0 and without_closing_line(bytes[..end]) is none { end -= 1 }
-  if separator.could_begin(bytes[end..]) and flaw_of(bytes[..end]) is none | some(:returned) {
-    deliveries.push(Delivery { bytes: bytes[..end], flaw: flaw_of(bytes[..end]) })
-    deliveries.push(Delivery { bytes: bytes[end..], flaw: :no_separator })
+  if separator.could_begin(bytes[end..]) and kind_of(bytes[..end]).is_complete() {
+    deliveries.push(Delivery { bytes: bytes[..end], kind: kind_of(bytes[..end]) })
+    deliveries.push(Delivery { bytes: bytes[end..], kind: :incomplete(:no_separator) })
   } else {
-    deliveries.push(Delivery { bytes, flaw: flaw_of(bytes) })
+    deliveries.push(Delivery { bytes, kind: kind_of(bytes) })
   }
 }
 
-fn flaw_of(delivery: [u8]) -> Flaw? {
-  claim if result is none | some(:returned) { is_framed(delivery) }
-  claim if result is none { not is_issue(delivery) }
+fn kind_of(delivery: [u8]) -> Kind {
+  claim if result is not :incomplete(_) { is_framed(delivery) }
+  claim if result is :post { not has_issue_id(delivery) }
 
+  if flaw_in_frame(delivery) is some(flaw) { return :incomplete(flaw) }
+
+  headers = header(delivery)
+  body = separator.skip_earlier(message(delivery))[headers.raw.size..]
+  if flaw_in_body(headers, body) is some(flaw) { return :incomplete(flaw) }
+  if message_ids.own(headers) is some(id) and id.ends_with(message_ids.issue_ending) {
+    return :returned_issue
+  }
+
+  :post
+}
+
+// Looks for the From line, the blank line after the header, and the closing blank line.
+fn flaw_in_frame(delivery: [u8]) -> Flaw? {
   (line, some(rest)) = delivery.cut('\n') else return :no_separator
   if separator.find(line, rest) != 0 { return :no_separator }
   if not has_blank_line(rest) { return :no_body }
   content = without_closing_line(rest) else return :no_ending
   if not has_blank_line(content) { return :no_body }
+  none
+}
 
-  // What's left are the deliveries that happened to be cut off just after a blank line.
-  mail = separator.skip_earlier(content)
-  headers = header(delivery)
-  body = mail[headers.raw.size..]
+// A delivery that happened to be cut off just after a blank line has a whole frame. That's found
+// only if its header says how its body ends.
+fn flaw_in_body(headers: mime.Headers, body: [u8]) -> Flaw? {
   if headers.get("content-length") is some(value)
       and value.trim().parse_digits(10) is some(length)
       and body.size < length
@@ -100,10 +129,6 @@ fn flaw_of(delivery: [u8]) -> Flaw? {
   }
 
   if is_left_open(headers, body) { return :open_part }
-  if message_ids.own(headers) is some(id) and id.ends_with(message_ids.issue_ending) {
-    return :returned
-  }
-
   none
 }
 
@@ -156,10 +181,12 @@ pub spec fn message_in(delivery: [u8]) -> [u8] {
 
 spec fn is_sound(delivery: Delivery) -> Bool {
   delivery.bytes.size > 0
-    and if delivery.flaw is none { is_framed(delivery.bytes) and not is_issue(delivery.bytes) }
+    and if delivery.kind is :post {
+      is_framed(delivery.bytes) and not has_issue_id(delivery.bytes)
+    }
 }
 
-pub spec fn is_issue(delivery: [u8]) -> Bool {
+pub spec fn has_issue_id(delivery: [u8]) -> Bool {
   message_ids.own(header(delivery)) is some(id) and id.ends_with("@digest.invalid")
 }
 

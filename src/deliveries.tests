@@ -2,19 +2,19 @@ const from_line = "From ann@example.org Tue Jan  5 21:30:00 2027\n"
 const first = "{from_line}Message-ID: <1@club>\nSubject: Saturn\n\nThe rings are edge on.\n\n"
 const second = "From bob@example.org Wed Jan  6 04:10:00 2027\nSubject: M42\n\nFour stars.\n\n"
 
-fn pieces(mailbox: Str) -> List<(Text, Flaw?)> {
-  split(mailbox).map(delivery => (delivery.bytes.utf8_lossy(), delivery.flaw))
+fn pieces(mailbox: Str) -> List<(Text, Kind)> {
+  split(mailbox).map(delivery => (delivery.bytes.utf8_lossy(), delivery.kind))
 }
 
 test "complete messages are split at their separators" {
   expect pieces(each("", "\n")).is_empty()
-  expect pieces("{each("", "\n")}{first}{second}") == [(first, none), (second, none)]
+  expect pieces("{each("", "\n")}{first}{second}") == [(first, :post), (second, :post)]
   expect message(second) == "Subject: M42\n\nFour stars.\n".bytes
 }
 
 test "lines may end in CR LF" {
   windows = first.replace("\n", "\r\n")
-  expect pieces(windows + windows) == [(windows, none), (windows, none)]
+  expect pieces(windows + windows) == [(windows, :post), (windows, :post)]
 }
 
 test "a message isn't taken for part of the one before because of its From line" {
@@ -23,13 +23,13 @@ test "a message isn't taken for part of the one before because of its From line"
     "From bob Wed Jan  6 04:10:00 2027 remote from example.org",
   )
   odd = "{line}\nSubject: M42\n\nFour stars.\n\n"
-  expect pieces(first + odd) == [(first, none), (odd, none)]
+  expect pieces(first + odd) == [(first, :post), (odd, :post)]
 }
 
 test "text that only looks like a separator stays in its message" {
   body = each("From the dark site\nSeeing: 3/5\n", ">{from_line}Subject: old\n", "From Ann\n")
   whole = "{from_line}Subject: Notes\n\n{body}\n"
-  expect pieces(whole + second) == [(whole, none), (second, none)]
+  expect pieces(whole + second) == [(whole, :post), (second, :post)]
 }
 
 test "a delivery that's cut at any byte is set apart, and its neighbors are whole" {
@@ -37,8 +37,8 @@ test "a delivery that's cut at any byte is set apart, and its neighbors are whol
   before = each("", second)
   after = each("", second)
   found = pieces("{before}{torn}{after}")
-  expect found.filter(piece => piece.1 is not none).map(piece => piece.0) == [torn]
-  expect found.filter(piece => piece.1 is none).map(piece => piece.0)
+  expect found.filter(piece => piece.1 is not :post).map(piece => piece.0) == [torn]
+  expect found.filter(piece => piece.1 is :post).map(piece => piece.0)
     == [before, after].filter(text => not text.is_empty()).map(text => copy text)
 }
 
@@ -47,29 +47,29 @@ test "two cut deliveries in a row leave their neighbors whole" {
     for other in 1..first.size {
       torn = first[..one] + first[..other]
       found = pieces("{second}{torn}{second}")
-      expect found.filter(piece => piece.1 is none).map(piece => piece.0) == [second, second]
-      expect found.filter(piece => piece.1 is not none).map(piece => piece.0).join("") == torn
+      expect found.filter(piece => piece.1 is :post).map(piece => piece.0) == [second, second]
+      expect found.filter(piece => piece.1 is not :post).map(piece => piece.0).join("") == torn
     }
   }
 }
 
 test "zeros from a power cut are set apart" {
   expect pieces("{first}\0\0\0{second}")
-    == [(first, none), ("\0\0\0", :no_separator), (second, none)]
+    == [(first, :post), ("\0\0\0", :incomplete(:no_separator)), (second, :post)]
 }
 
 test "a cut at a paragraph break is found if the header says how the body ends" {
   sized = "{from_line}Content-Length: 9\n\none\n\n"
-  expect flaw_of(sized) == :short_body
-  expect flaw_of("{sized}two\n\n") is none
+  expect kind_of(sized) == :incomplete(:short_body)
+  expect kind_of("{sized}two\n\n") is :post
 
   parts = "{from_line}Content-Type: multipart/mixed; boundary=b\n\n--b\n\none\n\n"
-  expect flaw_of(parts) == :open_part
-  expect flaw_of("{parts}--b--\n\n") is none
+  expect kind_of(parts) == :incomplete(:open_part)
+  expect kind_of("{parts}--b--\n\n") is :post
 }
 
 test "a message is whole if its Content-Length counts the CR LF that it was sent with" {
-  expect flaw_of("{from_line}Content-Length: 10\n\none\ntwo\n\n") is none
+  expect kind_of("{from_line}Content-Length: 10\n\none\ntwo\n\n") is :post
 }
 
 table BodyLine | sent: Str      | stored: Str {
@@ -86,19 +86,19 @@ test "Content-Length passes a whole message, whoever counted it, and catches its
   ending = each("\n", "\r\n")
   body = lines.map(line => "{line.stored}{ending}").join("")
   by_mailer = "{from_line}Content-Length: {body.size}\n\n{body}{ending}"
-  expect flaw_of(by_mailer) is none
+  expect kind_of(by_mailer) is :post
 
   sent = lines.map(line => "{line.sent}\r\n").join("")
   by_sender = "{from_line}Content-Length: {sent.size}\n\n{body}{ending}"
-  expect flaw_of(by_sender) is none
+  expect kind_of(by_sender) is :post
   if ending == "\n" {
-    for size in 1..by_sender.size { expect flaw_of(by_sender[..size]) is not none }
+    for size in 1..by_sender.size { expect kind_of(by_sender[..size]) is :incomplete(_) }
   }
 }
 
 test "an empty body still needs the closing line" {
-  expect flaw_of("{from_line}Subject: Clear!\n\n") == :no_body
-  expect flaw_of("{from_line}Subject: Clear!\n\n\n") is none
+  expect kind_of("{from_line}Subject: Clear!\n\n") == :incomplete(:no_body)
+  expect kind_of("{from_line}Subject: Clear!\n\n\n") is :post
 }
 
 test "earlier From lines above a header change nothing about where a delivery ends" {
@@ -120,7 +120,7 @@ test "earlier From lines above a header change nothing about where a delivery en
   // README.md has the cut that makes the next From line look quoted.
   next = if torn.trim_end_chars(">").ends_with("\n") and torn.ends_with(">") { "" } else { whole }
   found = pieces("{second}{torn}{next}")
-  expect found.filter(piece => piece.1 is not none).map(piece => piece.0) == [torn]
+  expect found.filter(piece => piece.1 is not :post).map(piece => piece.0) == [torn]
   expect found.map(piece => piece.0)
     == [second, torn, next].filter(text => not text.is_empty()).map(text => copy text)
 }
@@ -142,13 +142,13 @@ test "no byte is lost, and messages that are put back read the same" (scraps: Li
   found = pieces(mailbox)
   expect found.map(piece => piece.0).join("") == mailbox
 
-  complete = found.filter(piece => piece.1 is none)
-  expect pieces(complete.map(piece => piece.0).join("")) == complete
+  posts = found.filter(piece => piece.1 is :post)
+  expect pieces(posts.map(piece => piece.0).join("")) == posts
 }
 
 test "only a complete delivery's own ID makes it an issue that came back" {
-  expect flaw_of("{from_line}Message-ID: <1@digest.invalid>\n\ny\n\n") == :returned
-  expect flaw_of("{from_line}Message-ID: <1@digest.invalid>\n\ny\n") == :no_ending
+  expect kind_of("{from_line}Message-ID: <1@digest.invalid>\n\ny\n\n") is :returned_issue
+  expect kind_of("{from_line}Message-ID: <1@digest.invalid>\n\ny\n") == :incomplete(:no_ending)
 
   fields = each(
     "Message-ID: <1@digest.invalid.org>",
@@ -158,7 +158,7 @@ test "only a complete delivery's own ID makes it an issue that came back" {
     "Resent-Message-ID: <1@digest.invalid>",
     "Content-Type: message/rfc822\n\nMessage-ID: <1@digest.invalid>",
   )
-  expect flaw_of("{from_line}{fields}\n\ny\n\n") is none
+  expect kind_of("{from_line}{fields}\n\ny\n\n") is :post
 }
 
 test "a message is found by any first field, and by nothing else" {
@@ -182,7 +182,7 @@ test "a message is found by any first field, and by nothing else" {
 
 test "a multipart that's forwarded as a whole message has to be closed too" {
   inner = "Content-Type: multipart/mixed; boundary=b\n\n--b\nContent-Type: image/png\n\n"
-  expect flaw_of("{from_line}Content-Type: message/rfc822\n\n{inner}") == :open_part
+  expect kind_of("{from_line}Content-Type: message/rfc822\n\n{inner}") == :incomplete(:open_part)
 }
 
 // A line inside a multipart whose boundary is "b". None of them closes it.
@@ -209,12 +209,12 @@ test "a multipart is whole just if it isn't cut, whatever it says and however it
   top = (from_line + "Content-Type: message/rfc822\n\n".repeat(forwards)).replace("\n", ending)
   text = lines.map(line => "{line.text}\n").join("")
   multipart = "Content-Type: multipart/mixed; boundary=b\n\n{text}--b--\n\n".replace("\n", ending)
-  expect flaw_of(top + multipart) is none
-  for size in 1..multipart.size { expect flaw_of(top + multipart[..size]) is not none }
+  expect kind_of(top + multipart) is :post
+  for size in 1..multipart.size { expect kind_of(top + multipart[..size]) is :incomplete(_) }
 }
 
 test "an encoded message's boundary isn't looked for, since it isn't stored as it's spelled" {
   outer = "Content-Type: message/rfc822\nContent-Transfer-Encoding: quoted-printable\n\n"
   inner = "Content-Type: multipart/mixed; boundary=3D\"=3Db\"\n\n--=3Db\n\none\n--=3Db--\n\n"
-  expect flaw_of("{from_line}{outer}{inner}") is none
+  expect kind_of("{from_line}{outer}{inner}") is :post
 }

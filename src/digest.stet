@@ -163,8 +163,8 @@ fn abandon(edit archive: Archive, edit report: Report) {
   archive.publish(published => report.published.push(published))
 }
 
-// Commits the issues that are due and the incomplete deliveries, along with their removal from the
-// mailbox. Returns the number of posts that go on waiting.
+// Commits the issues that are due and the deliveries that aren't posts, along with their removal
+// from the mailbox. Returns the number of posts that go on waiting.
 fn begin(
   locked: Mailbox,
   name: Str,
@@ -174,7 +174,7 @@ fn begin(
 ) -> Size {
   proved require archive.is_idle()
 
-  // The plan is made, by the run's rules, from each complete delivery in the mailbox, once.
+  // The plan is made, by the run's rules, from each post in the mailbox, once.
   claim Mailbox.read.calls.size <= 1, deliveries.split.calls.size <= 1
   claim Queue.make_plan.calls.size <= 1
   claim before Queue.make_plan(queue, policy, now) {
@@ -183,20 +183,21 @@ fn begin(
       and last Mailbox.read returned contents
       and last deliveries.split(contents) returned found
       and last urgent.divide(posts, addresses, max_size) returned divided
-      and posts.map(post => post.bytes) == bytes_of_complete(found)
+      and posts.map(post => post.bytes) == bytes_of_posts(found)
       and addresses == rules.urgent_addresses
       and max_size == policy.max_size
       and queue == divided
   }
 
-  // What's committed is each incomplete delivery and then each planned issue, and the removal of
-  // everything but the posts that wait. So each delivery is in one file, or stays in the mailbox.
+  // What's committed is each delivery that isn't a post and then each planned issue, and the
+  // removal of all but the posts that wait. So each delivery is in one file, or stays in the
+  // mailbox.
   claim before Archive.commit(committing, pending) {
     last Mailbox.read returned contents
       and last deliveries.split returned found
       and last Queue.make_plan returned planned
       and last Clock.now returned now
-      and are_files_for(committing.staged, incomplete_in(found), planned.issues, rules, now)
+      and are_files_for(committing.staged, all_but_posts(found), planned.issues, rules, now)
       and pending is some(saved)
       and saved.mailbox == name
       and saved.removal.old_size == contents.size
@@ -211,7 +212,7 @@ fn begin(
     last deliveries.split returned found
       and last Queue.make_plan returned planned
       and (Archive.commit returned _
-        or (incomplete_in(found).size == 0 and planned.issues.size == 0))
+        or (all_but_posts(found).size == 0 and planned.issues.size == 0))
   }
 
   // No issue is taken for a post, so none is published or sent again.
@@ -230,11 +231,13 @@ fn begin(
   found = deliveries.split(contents)
 
   // Naming the wrong file would otherwise empty it.
-  if found is [only] and only.flaw is :no_separator and not separator.are_stumps(only.bytes) {
+  if found is [only]
+      and only.kind is :incomplete(:no_separator)
+      and not separator.are_stumps(only.bytes) {
     fail Refusal.not_a_mailbox
   }
 
-  stage_incomplete(found, edit archive, edit report)
+  stage_all_but_posts(found, edit archive, edit report)
   now = Clock.now()
   posts = read_posts(found, rules.local_zone)
   queue = urgent.divide(posts, rules.urgent_addresses, rules.policy.max_size)
@@ -255,31 +258,31 @@ fn begin(
   planned.waiting.size
 }
 
-fn stage_incomplete(found: [Delivery], edit archive: Archive, edit report: Report) {
+fn stage_all_but_posts(found: [Delivery], edit archive: Archive, edit report: Report) {
   proved require archive.staged.size == 0
-  claim if succeeds { are_set_aside(archive.staged, incomplete_in(found)) }
+  claim if succeeds { are_set_aside(archive.staged, all_but_posts(found)) }
 
   for delivery in found {
-    if delivery.flaw is some(flaw) {
+    if delivery.kind.reason_to_set_aside() is some(reason) {
       item = archive.stage(:incomplete, delivery.bytes)
-      report.details[item] = flaw.description
+      report.details[item] = reason
     }
   }
 }
 
 fn read_posts(found: [Delivery], local_zone: zone.Zone) -> List<Post> {
   from found
-  claim result.map(post => post.bytes) == bytes_of_complete(found)
+  claim result.map(post => post.bytes) == bytes_of_posts(found)
   claim every at, post in result { post.position == at }
   claim if found.all(
-    delivery => delivery.flaw is not none or not deliveries.is_issue(delivery.bytes)
+    delivery => delivery.kind is not :post or not deliveries.has_issue_id(delivery.bytes)
   ) {
     every post in result { not has_issue_id(post) }
   }
 
   var posts = List<Post>()
   for delivery in found {
-    if delivery.flaw is none {
+    if delivery.kind is :post {
       posts.push(post.read(posts.size, delivery.bytes, local_zone))
     }
   }
@@ -384,30 +387,30 @@ fn take_step(locked: Mailbox, removal: Removal) -> Removal? {
 
 spec fn has_issue_id(post: Post) -> Bool { post.id is some(id) and id.ends_with("@digest.invalid") }
 
-spec fn bytes_of_complete(found: [Delivery]) -> [[u8]] {
-  found.filter(delivery => delivery.flaw is none).map(delivery => delivery.bytes)
+spec fn bytes_of_posts(found: [Delivery]) -> [[u8]] {
+  found.filter(delivery => delivery.kind is :post).map(delivery => delivery.bytes)
 }
 
-spec fn incomplete_in(found: [Delivery]) -> [Delivery] {
-  found.filter(delivery => delivery.flaw is not none)
+spec fn all_but_posts(found: [Delivery]) -> [Delivery] {
+  found.filter(delivery => delivery.kind is not :post)
 }
 
 spec fn are_files_for(
   files: [Staged],
-  incomplete: [Delivery],
+  set_aside: [Delivery],
   issues: [[Entry]],
   rules: Rules,
   date: Moment,
 ) -> Bool {
-  incomplete.size <= files.size
-    and are_set_aside(files[..incomplete.size], incomplete)
-    and are_issues(files[incomplete.size..], issues, rules, date)
+  set_aside.size <= files.size
+    and are_set_aside(files[..set_aside.size], set_aside)
+    and are_issues(files[set_aside.size..], issues, rules, date)
 }
 
 // There's a file for each delivery, with exactly its bytes.
-spec fn are_set_aside(files: [Staged], incomplete: [Delivery]) -> Bool {
-  files.size == incomplete.size and every at, file in files {
-    file.item.kind == :incomplete and file.contents == incomplete[at].bytes and not file.is_to_send
+spec fn are_set_aside(files: [Staged], set_aside: [Delivery]) -> Bool {
+  files.size == set_aside.size and every at, file in files {
+    file.item.kind == :incomplete and file.contents == set_aside[at].bytes and not file.is_to_send
   }
 }
 
