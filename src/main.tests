@@ -6,16 +6,8 @@ import tasks
 import unix
 import extra/mime
 import server/scenarios { CommandResult, main_host, read_file, run_command, write_file }
-
-// Every post is this long, so that "--max-size 400" makes issues of two.
-const post_size = 200
-
-// Returns a delivery that has just arrived.
-fn mail(id: Str, answers: Str = "") -> Text {
-  date = zone.format("%a %b %e %H:%M:%S %Y", Clock.now())
-  reply = if answers.is_empty() { "" } else { "In-Reply-To: <{answers}@club>\n" }
-  header = "From ann@club {date}\nMessage-ID: <{id}@club>\n{reply}Subject: {id}\n\n"
-  "{header.pad_end(post_size - 2, '*')}\n\n"
+import ./end_to_end/posts {
+  fresh_post, fresh_post_size, notice, old_conversation, old_post, post_with, torn,
 }
 
 fn with_mailbox(contents: Str, scene: fn()) {
@@ -58,8 +50,8 @@ fn set_aside() -> List<Text> {
 }
 
 test "full issues are published, and the rest waits until it's overdue" with scenarios {
-  (b, c) = (mail("b"), mail("c"))
-  with_mailbox(mail("reply", answers: "a") + b + mail("a"), () => {
+  (b, c) = (fresh_post("b"), fresh_post("c"))
+  with_mailbox(fresh_post("reply", answers: "a") + b + fresh_post("a"), () => {
     expect run_command("mbox out") == CommandResult { stdout: "3 posts waiting\n" }
     expect run_command("mbox out --max-size 400")
       == CommandResult { stdout: "published issue-0001.eml (2 posts)\n1 post waiting\n" }
@@ -75,6 +67,14 @@ test "full issues are published, and the rest waits until it's overdue" with sce
   })
 }
 
+fn from_ann(answers: Str = "") -> Text {
+  post_with("Saturn", from: "Ann <ann@example.org>", id: "1", answers: answers)
+}
+
+fn from_bob() -> Text {
+  post_with("Re: Saturn", from: "Bob <bob@example.org>", id: "2", answers: "1", body: "Titan too.")
+}
+
 test "an issue is due at just the size that the mailbox stores" with scenarios {
   with_mailbox(from_ann() + from_bob(), () => {
     expect run_command("mbox out {never_overdue} --max-size 314")
@@ -85,10 +85,9 @@ test "an issue is due at just the size that the mailbox stores" with scenarios {
 }
 
 test "posts that answer each other share an issue, however small it should be" with scenarios {
-  answers_bob = "In-Reply-To: <2@example.org>"
-  fields = "From: Cy <cy@example.org>\nSubject: Re: Saturn\nMessage-ID: <3@example.org>"
-  reply = club_post("cy@example.org", "{fields}\n{answers_bob}", "And Rhea.")
-  with_mailbox(reply + from_ann("\n{answers_bob}") + from_bob(), () => {
+  reply =
+    post_with("Re: Saturn", from: "Cy <cy@example.org>", id: "3", answers: "2", body: "And Rhea.")
+  with_mailbox(reply + from_ann(answers: "2") + from_bob(), () => {
     expect run_command("mbox out --max-size 1") == CommandResult {
       stdout: "published issue-0001.eml (2 posts)\npublished issue-0002.eml (1 post)\n0 posts waiting\n",
     }
@@ -107,7 +106,8 @@ test "a post whose From line has no date is due at once, and takes others along"
 }
 
 test "an incomplete delivery is set aside even if no issue is due" with scenarios {
-  (first, half, reply) = (mail("a"), copy mail("b")[..150], mail("c", answers: "b"))
+  (first, half, reply) =
+    (fresh_post("a"), copy fresh_post("b")[..150], fresh_post("c", answers: "b"))
   with_mailbox(first + half + reply, () => {
     expect run_command("mbox out").stdout
       == "set aside incomplete-0001.mbox (it ends in its body)\n2 posts waiting\n"
@@ -159,7 +159,7 @@ test "stumps alone are set aside, but not when they're the start of some other f
   contents = stumps
     .map(stump => match stump {
       :zeros => "\0\0\0"
-      :cut(size) => copy mail("a")[..size]
+      :cut(size) => copy fresh_post("a")[..size]
     })
     .join("")
   with_mailbox(contents, () => {
@@ -174,7 +174,7 @@ test "stumps alone are set aside, but not when they're the start of some other f
 }
 
 test "a mailbox that stays locked is left for later" with scenarios {
-  with_mailbox(mail("a"), () => {
+  with_mailbox(fresh_post("a"), () => {
     write_file("mbox.lock", "4711\n")
     expect run_command("mbox out --max-age 0s {each("", "--wait 0s")}")
       == CommandResult { exit_code: 75, stderr: "digest: \"mbox\": it's busy\n" }
@@ -186,7 +186,7 @@ test "a mailbox that stays locked is left for later" with scenarios {
 }
 
 test "a delivery in progress is left alone when the mailbox is named by a link" with scenarios {
-  half = copy mail("a")[..150]
+  half = copy fresh_post("a")[..150]
   with_mailbox(half, () => {
     write_file("mbox.lock", "4711\n")
     main_host().run_function(() => file_details.make_symlink("mbox", "link"))
@@ -197,7 +197,7 @@ test "a delivery in progress is left alone when the mailbox is named by a link" 
 }
 
 test "a damaged state stops the run before it touches the mailbox" with scenarios {
-  message = mail("a")
+  message = fresh_post("a")
   with_mailbox(message, () => {
     write_file("out/.state", "nonsense")
     expect run_command("mbox out --max-age 0s")
@@ -214,11 +214,10 @@ test "a wrong option is refused" with scenarios {
 // ## Crashes and races
 
 const command = "mbox out --max-size 400"
-const torn = "From bob@club Tue Jan  5 21:30:00 2027\nSubject: torn\n\nThe seeing w"
 
 // `command` publishes a and its reply, sets the torn delivery aside, and moves b to the top.
 fn with_busy_mailbox(scene: fn()) {
-  with_mailbox(mail("reply", answers: "a") + mail("b") + mail("a") + torn, scene)
+  with_mailbox(fresh_post("reply", answers: "a") + fresh_post("b") + fresh_post("a") + torn, scene)
 }
 
 // Appends to the mailbox as a mailer does, durably and in place.
@@ -264,7 +263,7 @@ test "whatever fails, each message comes out once, with those that arrive afterw
   with_busy_mailbox(() => {
     _ = simulate(() => run_command(command))
     later: List<Text> = each([], ["c"], ["c", "d", "e", "f"])
-    for id in later { deliver(mail(id)) }
+    for id in later { deliver(fresh_post(id)) }
 
     expect run_command(command).exit_code == 0
     scenarios.power_loss()
@@ -275,9 +274,9 @@ test "whatever fails, each message comes out once, with those that arrive afterw
 test "whatever fails in a recovery, the new mail is kept" with scenarios {
   with_busy_mailbox(() => {
     interrupt_after_overwrite(:kill)
-    deliver(mail("c"))
+    deliver(fresh_post("c"))
     _ = simulate(() => run_command(command))
-    deliver(mail("d"))
+    deliver(fresh_post("d"))
     expect_drained(["c", "d"])
   })
 }
@@ -290,7 +289,7 @@ test "a kill at any point loses no later mail, and repeats no issue that was sen
     if operation == operation_limit { expect not was_killed }
     sent = read_file("out/issue-0001.eml")
     scenarios.remove_file("out/issue-0001.eml")
-    deliver(mail("c"))
+    deliver(fresh_post("c"))
 
     expect run_command(command).exit_code == 0
     if sent is some(text) {
@@ -304,7 +303,7 @@ test "a kill at any point loses no later mail, and repeats no issue that was sen
 
 test "a second delivery of the very same bytes isn't taken for the first" with scenarios {
   set_time_limit(120s)
-  message = mail("a") + mail("b")
+  message = fresh_post("a") + fresh_post("b")
   with_mailbox(message, () => {
     _ = kill_at(each(1..=operation_limit))
     deliver(message)
@@ -323,10 +322,10 @@ test "runs that overlap publish each post once" with scenarios {
 
 test "a mailbox that's edited after a crash is left alone until the run is abandoned"
     with scenarios {
-  b = mail("b")
+  b = fresh_post("b")
   with_busy_mailbox(() => {
     interrupt_after_overwrite(:kill)
-    refilled = mail("c") + mail("d") + mail("e") + mail("f")
+    refilled = fresh_post("c") + fresh_post("d") + fresh_post("e") + fresh_post("f")
     write_file("mbox", refilled)
     expect run_command("mbox out") == CommandResult {
       exit_code: 1,
@@ -356,7 +355,7 @@ test "a run that can be finished isn't abandoned, or applied to another mailbox"
 }
 
 test "a run that's told to stop first finishes with the mailbox" with scenarios {
-  b = mail("b")
+  b = fresh_post("b")
   with_busy_mailbox(() => {
     interrupt_after_overwrite(each(:term, :int, :hup))
     expect read_file("mbox") == b and read_file("mbox.lock") is none
@@ -387,7 +386,7 @@ type Event =
   | killed_run(operation: KillPoint)
   | power_cut
 
-type TornSize = Int where 1 <= it < post_size
+type TornSize = Int where 1 <= it < fresh_post_size
 type KillPoint = Int where 1 <= it <= 120
 type History = List<Event> where it.size <= 16
 
@@ -396,7 +395,7 @@ data Delivered { messages: List<Text> = [], replies: List<(Int, Int)> = [], torn
 
 // Returns the next message's delivery.
 fn Delivered.add(edit self, answered: Int? = none) -> Text {
-  delivery = mail("m{@messages.size}", answered.map(number => "m{number}") else "")
+  delivery = fresh_post("m{@messages.size}", answered.map(number => "m{number}") else "")
   if answered is some(number) { @replies.push((@messages.size, number)) }
   @messages.push(copy delivery[delivery.find_or_end('\n') + 1..delivery.size - 1])
   delivery
@@ -412,7 +411,7 @@ fn play(event: Event, edit delivered: Delivered) {
       deliver(delivered.add(count) + question)
     }
     :torn_post(size) => {
-      stump = copy mail("torn")[..size]
+      stump = copy fresh_post("torn")[..size]
       deliver(stump)
       delivered.torn.add(stump)
     }
@@ -490,7 +489,7 @@ fn post_back() {
   mailbox.with_locks(
     mailbox.Location { path: "mbox" },
     0s,
-    _ => io.open_to_write("mbox").add(mail("back")),
+    _ => io.open_to_write("mbox").add(fresh_post("back")),
   )
 }
 
@@ -508,14 +507,6 @@ fn handed_over() -> List<Int> {
 fn names_in(folder: Path) -> List<Text> { main_host().run_function(() => io.list_names(folder)) }
 
 fn hidden_files() -> List<Text> { names_in("out").filter(name => name.starts_with(".")) }
-
-// Returns a post from long ago, like those in the ticket's cases.
-fn old_post(id: Int, more_fields: Str = "") -> Text {
-  "From ann@example.org Sun Jan  5 22:10:00 2020\nSubject: Saturn\n"
-    + "Message-ID: <{id}@example.org>\n{more_fields}\nThe rings are opening again.\n\n"
-}
-
-fn old_conversation() -> Text { old_post(1) + old_post(2, "In-Reply-To: <1@example.org>\n") }
 
 test "an issue is addressed and sent once, and what's set aside isn't" with scenarios {
   with_mailbox(old_conversation() + torn, () => {
@@ -882,28 +873,8 @@ test "any series of runs prints and sends what a queue of numbers would" (runs: 
 const with_urgent = "--urgent notices@example.org"
 const never_overdue = "--max-age 876000h"
 
-// Returns a post as the ticket's cases write them.
-fn club_post(sender: Str, fields: Str, body: Str) -> Text {
-  "From {sender} Sun Jan  5 22:10:00 2020\n{fields}\n\n{body}\n\n"
-}
-
-fn from_ann(more_fields: Str = "") -> Text {
-  fields = "From: Ann <ann@example.org>\nSubject: Saturn\nMessage-ID: <1@example.org>{more_fields}"
-  club_post("ann@example.org", fields, "The rings are opening again.")
-}
-
-fn from_bob() -> Text {
-  fields = "From: Bob <bob@example.org>\nSubject: Re: Saturn\nMessage-ID: <2@example.org>"
-  club_post("bob@example.org", "{fields}\nIn-Reply-To: <1@example.org>", "Titan too.")
-}
-
-fn notice(id: Int, subject: Str = "Tonight is off", body: Str = "Cloud is coming in.") -> Text {
-  fields = "From: Club <notices@example.org>\nSubject: {subject}\nMessage-ID: <{id}@example.org>"
-  club_post("notices@example.org", fields, body)
-}
-
 test "a notice is published at once, and the other posts wait unchanged" with scenarios {
-  (question, reply) = (old_post(1), old_post(2, "In-Reply-To: <1@example.org>\n"))
+  (question, reply) = (old_post(1), old_post(2, answers: 1))
   with_mailbox(question + notice(3) + reply, () => {
     expect run_command("mbox out {never_overdue} {each("", "--urgent other@example.org")}")
       == CommandResult { stdout: "3 posts waiting\n" }
@@ -924,15 +895,15 @@ test "a notice goes ahead of overdue posts, in an issue of its own" with scenari
 }
 
 test "only the address in the From field makes a post urgent" with scenarios {
-  posts = [
-    ("eve@example.org", "From: \"notices@example.org\" <eve@example.org>\nSubject: Mars"),
-    ("notices@example.org", "From: Cy <cy@example.org>\nSubject: M42"),
-    ("bounce@example.org", "From: Club <NOTICES@Example.ORG>\nSubject: Tonight is off"),
-    ("oldnotices@example.org", "From: oldnotices@example.org\nSubject: M31"),
-    ("notices@example.org", "Subject: Venus"),
-    ("bounce@example.org", "From: alerts@example.org (Aurora watch)\nSubject: Aurora"),
+  deliveries = [
+    post_with("Mars", from: `"notices@example.org" <eve@example.org>`, sender: "eve@example.org"),
+    post_with("M42", from: "Cy <cy@example.org>", sender: "notices@example.org"),
+    post_with("Tonight is off", from: "Club <NOTICES@Example.ORG>", sender: "bounce@example.org"),
+    post_with("M31", from: "oldnotices@example.org", sender: "oldnotices@example.org"),
+    post_with("Venus", sender: "notices@example.org"),
+    post_with("Aurora", from: "alerts@example.org (Aurora watch)", sender: "bounce@example.org"),
   ]
-  with_mailbox(posts.map(((sender, fields)) => club_post(sender, fields, "Look.")).join(""), () => {
+  with_mailbox(deliveries.join(""), () => {
     expect run_command("mbox out {never_overdue} {with_urgent} --urgent Alerts@example.org")
       == CommandResult { stdout: "published issue-0001.eml (2 posts)\n4 posts waiting\n" }
     expect issues() == [["Tonight is off", "Aurora"]]
@@ -992,8 +963,8 @@ test "a wrong urgent address is named, and changes nothing" with scenarios {
 
 // A notice that answers the first of two waiting posts.
 fn with_urgent_reply(scene: fn()) {
-  fields = "From: notices@example.org\nSubject: off\nIn-Reply-To: <party@club>"
-  with_mailbox(mail("party") + mail("other") + club_post("a", fields, "Cloud."), scene)
+  reply = post_with("off", from: "notices@example.org", answers: "party")
+  with_mailbox(fresh_post("party") + fresh_post("other") + reply, scene)
 }
 
 test "whatever fails, a notice comes out once, after what it answers and ahead of the rest"
@@ -1001,7 +972,7 @@ test "whatever fails, a notice comes out once, after what it answers and ahead o
   set_time_limit(120s)
   with_urgent_reply(() => {
     _ = simulate(() => run_command("mbox out {with_urgent}"))
-    deliver(notice(3) + mail("late"))
+    deliver(notice(3) + fresh_post("late"))
     expect run_command("mbox out {with_urgent}").stdout.ends_with("\n2 posts waiting\n")
     scenarios.power_loss()
     expect run_command("mbox out --max-age 0s").exit_code == 0
@@ -1046,8 +1017,8 @@ const returned_issue = """
 
 test "an issue that comes back is set aside, and a reply to it is a post" with scenarios {
   id = "<5f0c1d2e3a4b69788796a5b4c3d2e1f0@digest.invalid>"
-  fields = "Subject: Re: Digest, issue 41\nMessage-ID: <2@example.org>\nIn-Reply-To: {id}"
-  reply = club_post("bob@example.org", fields, "You wrote:\nMessage-ID: {id}\n\nI saw it too.")
+  body = "You wrote:\nMessage-ID: {id}\n\nI saw it too."
+  reply = post_with("Re: Digest, issue 41", id: "2", body: body, header_top: "In-Reply-To: {id}\n")
   with_mailbox(returned_issue + reply, () => {
     expect run_command("mbox out {never_overdue} --urgent digest@example.org {with_sendmail}")
       == CommandResult {
@@ -1103,11 +1074,11 @@ test "however a sent issue comes back, it's kept intact, and no post goes out tw
   is_same_folder: Bool,
 ) with scenarios {
   set_time_limit(120s)
-  with_mailbox(club_post("a", "Subject: first", ">From the hill"), () => {
+  with_mailbox(post_with("first", body: ">From the hill"), () => {
     first_folder = if is_same_folder { "out" } else { "other" }
     expect run_command("mbox {first_folder} {with_sendmail}").exit_code == 0
     returned = route.delivery(Relay.attempts[0].input)
-    deliver("{before.text}{returned}{after.text}{mail("second")}")
+    deliver("{before.text}{returned}{after.text}{fresh_post("second")}")
 
     ran = run_command("mbox out {next.options}")
     expect ran.exit_code == 0 and ran.stdout.count("(it's an issue that came back)") == 1
@@ -1132,11 +1103,14 @@ test "a notice with prose that resembles a From line is published whole" with sc
 }
 
 test "a header is read under a From line that's quoted twice" with scenarios {
-  fields = ">>From notices@example.org Sun Jan  5 22:04:00 2020\nFrom: Club <notices@example.org>\n"
-    + "Subject: Re: Saturn\nMessage-ID: <3@example.org>\nIn-Reply-To: <1@example.org>"
-  reply = club_post("relay@example.org", fields, "See it tonight from Hill Farm.")
-  other = club_post("cy@example.org", "Subject: M42", "Four stars in the Trapezium.")
-  with_mailbox(reply + old_post(1) + other, () => {
+  reply = post_with(
+    "Re: Saturn",
+    from: "Club <notices@example.org>",
+    id: "3",
+    answers: "1",
+    header_top: ">>From notices@example.org Sun Jan  5 22:04:00 2020\n",
+  )
+  with_mailbox(reply + old_post(1) + post_with("M42"), () => {
     expect run_command("mbox out {never_overdue} {with_urgent}")
       == CommandResult { stdout: "published issue-0001.eml (2 posts)\n1 post waiting\n" }
     expect (try read_file("out/issue-0001.eml")).contains(
@@ -1147,8 +1121,8 @@ test "a header is read under a From line that's quoted twice" with scenarios {
 
 test "a Content-Length counts under From lines that are quoted more than once" with scenarios {
   line = "From di@example.org Sun Jan  5 22:03:00 2020\n"
-  fields = ">>>{line}>>{line}From: Di <di@example.org>\nSubject: Aurora\nContent-Length: 5000"
-  short = club_post("relay@example.org", fields, "A green arc, low in the north.")
+  header_top = ">>>{line}>>{line}From: Di <di@example.org>\nContent-Length: 5000\n"
+  short = post_with("Aurora", header_top: header_top)
   with_mailbox(short + old_post(1), () => {
     expect run_command("mbox out") == CommandResult {
       stdout: "set aside incomplete-0001.mbox (it's shorter than its Content-Length)\n"
@@ -1162,8 +1136,9 @@ test "a Content-Length counts under From lines that are quoted more than once" w
 test "a cut delivery doesn't swallow a message whose header begins unusually" with scenarios {
   first_line =
     each("X-Spam+Score: 0", "1-Id: x", "Received : x", ">>From a Sun Jan  5 22:04:00 2020")
-  fields = "{first_line}\nFrom: Club <notices@example.org>\nSubject: Tonight is off"
-  with_mailbox(torn + club_post("notices@example.org", fields, "Cloud is coming in."), () => {
+  whole =
+    post_with("Tonight is off", from: "Club <notices@example.org>", header_top: "{first_line}\n")
+  with_mailbox(torn + whole, () => {
     expect run_command("mbox out {never_overdue} {with_urgent}") == CommandResult {
       stdout: "set aside incomplete-0001.mbox (it ends in its body)\n"
         + "published issue-0001.eml (1 post)\n0 posts waiting\n",
@@ -1177,7 +1152,7 @@ test "a cut delivery doesn't swallow a message whose header begins unusually" wi
 test "a From line and a header that are pasted with a mark before each line are text"
     with scenarios {
   body = "This came back:\n|From bob@example.org Sun Jan  5 21:00:00 2020\n|Subject: Titan\n\nWhy?"
-  with_mailbox(club_post("bob@example.org", "Subject: An odd bounce", body), () => {
+  with_mailbox(post_with("An odd bounce", body: body), () => {
     expect run_command("mbox out")
       == CommandResult { stdout: "published issue-0001.eml (1 post)\n0 posts waiting\n" }
     expect issued_messages() == [["Subject: An odd bounce\n\n{body}\n"]]
@@ -1185,11 +1160,11 @@ test "a From line and a header that are pasted with a mark before each line are 
 }
 
 test "a multipart that quotes its closing boundary is published only if it's whole" with scenarios {
-  cut = club_post(
-    "eve@example.org",
-    "Subject: Mars\nContent-Type: multipart/mixed; boundary=\"=-=-=\"",
-    "--=-=-=\n\nYour post ended like this:\n> --=-=-=--\n\n"
+  cut = post_with(
+    "Mars",
+    body: "--=-=-=\n\nYour post ended like this:\n> --=-=-=--\n\n"
       + "--=-=-=\nContent-Type: image/png\nContent-Transfer-Encoding: base64",
+    header_top: "Content-Type: multipart/mixed; boundary=\"=-=-=\"\n",
   )
   with_mailbox(old_post(1) + cut, () => {
     expect run_command("mbox out") == CommandResult {
