@@ -229,25 +229,37 @@ fn deliver(message: Str) {
   })
 }
 
+// More than the file operations of any run here.
+const operation_limit = 200
+
 // Runs `command`, and kills it before this file operation. Returns false if it ended first.
 fn kill_at(operation: Int, options: Str = "") -> Bool {
   (_, killed) =
     sim.pause_at_file_operation(operation, 1m, () => run_command("{command} {options}"), sim.kill)
+  if operation == operation_limit { expect killed is none }
   killed is not none
 }
 
-// Runs `command` on a slow disk, and sends it a signal as soon as it has overwritten the mailbox.
-fn interrupt_after_overwrite(signal: unix.SignalKind) {
+// Starts a run on a slow disk, sends it a signal as soon as `is_time`, and waits for it to end.
+fn interrupt(arguments: Str, signal: unix.SignalKind, is_time: fn() -> Bool) -> CommandResult {
   scenarios.set_disk_fault(:slow(100ms))
-  process = scenarios.start_command(command)
-  while not (read_file("mbox") else "").has(0) { scenarios.wait(50ms) }
+  process = scenarios.start_command(arguments)
+  while not is_time() { scenarios.wait(50ms) }
   process.signal(signal)
-  _ = process.wait_for_exit(1m)
+  exit_code = process.wait_for_exit(1m) else panic("a run ends within a minute of a signal")
   scenarios.set_disk_fault(:ok)
+  CommandResult { exit_code, stdout: process.stdout(), stderr: process.stderr() }
 }
 
-// More than the file operations of any run here.
-const operation_limit = 200
+fn interrupt_after_overwrite(signal: unix.SignalKind) {
+  _ = interrupt(command, signal, () => (read_file("mbox") else "").has(0))
+}
+
+// Makes three runs at the same time, which all have to succeed.
+fn run_overlapping(arguments: Str) {
+  results = simulate(only: [], () => tasks.map_index(3, _ => run_command("{arguments} --wait 1h")))
+  expect results.all(result => result.exit_code == 0)
+}
 
 // Drains the busy mailbox, and checks that its mail and the `later` posts each came out once.
 fn expect_drained(later: [Text]) {
@@ -281,18 +293,18 @@ test "whatever fails in a recovery, the new mail is kept" with scenarios {
   })
 }
 
-test "a kill at any point loses no later mail, and repeats no issue that was sent" with scenarios {
+test "a kill at any point loses no later mail, and repeats no issue that was moved out"
+    with scenarios {
   set_time_limit(120s)
   operation = each(1..=operation_limit)
   with_busy_mailbox(() => {
-    was_killed = kill_at(operation)
-    if operation == operation_limit { expect not was_killed }
-    sent = read_file("out/issue-0001.eml")
+    _ = kill_at(operation)
+    moved_out = read_file("out/issue-0001.eml")
     scenarios.remove_file("out/issue-0001.eml")
     deliver(fresh_post("c"))
 
     expect run_command(command).exit_code == 0
-    if sent is some(text) {
+    if moved_out is some(text) {
       expect read_file("out/issue-0001.eml") is none
       write_file("out/issue-0001.eml", text)
     }
@@ -314,8 +326,7 @@ test "a second delivery of the very same bytes isn't taken for the first" with s
 
 test "runs that overlap publish each post once" with scenarios {
   with_busy_mailbox(() => {
-    results = simulate(only: [], () => tasks.map_index(3, _ => run_command("{command} --wait 1h")))
-    expect results.all(result => result.exit_code == 0)
+    run_overlapping(command)
     expect_drained([])
   })
 }
@@ -504,6 +515,8 @@ fn handed_over() -> List<Int> {
   })
 }
 
+fn has_folder() -> Bool { main_host().run_function(() => io.exists("out")) }
+
 fn names_in(folder: Path) -> List<Text> { main_host().run_function(() => io.list_names(folder)) }
 
 fn hidden_files() -> List<Text> { names_in("out").filter(name => name.starts_with(".")) }
@@ -605,6 +618,14 @@ test "a run that has failed sends nothing" with scenarios {
   })
 }
 
+fn expect_wrong_option(options: Str, name: Str) {
+  with_mailbox(old_post(1), () => {
+    refused = run_command("mbox out {options}")
+    expect refused.exit_code == 2 and refused.stdout == "" and refused.stderr.contains(name)
+    expect read_file("mbox") == old_post(1) and not has_folder()
+  })
+}
+
 test "a wrong option for sending is named, and changes nothing" with scenarios {
   (options, name) = each(
     ("--mailer true", "--from"),
@@ -619,11 +640,7 @@ test "a wrong option for sending is named, and changes nothing" with scenarios {
     ("--mailer true --from=-a@b --to c@d", "--from"),
     ("--mailer true --from a@b --to 'members@example.org\nBcc: eve'", "--to"),
   )
-  with_mailbox(old_post(1), () => {
-    refused = run_command("mbox out {options}")
-    expect refused.exit_code == 2 and refused.stdout == "" and refused.stderr.contains(name)
-    expect read_file("mbox") == old_post(1) and not main_host().run_function(() => io.exists("out"))
-  })
+  expect_wrong_option(options, name)
 }
 
 // Issues 42 and 43 are unsent.
@@ -676,7 +693,7 @@ test "issues can be skipped with sending off, and all that are named or none" wi
 test "a skip that's refused doesn't make the folder" with scenarios {
   with_mailbox(old_post(1), () => {
     expect run_command("mbox out {with_sendmail} --skip 1").exit_code == 1
-    expect read_file("mbox") == old_post(1) and not main_host().run_function(() => io.exists("out"))
+    expect read_file("mbox") == old_post(1) and not has_folder()
   })
 }
 
@@ -755,7 +772,6 @@ test "after a kill, an issue is sent just if the run that made it had sending on
   was_on = each(true, false)
   with_busy_mailbox(() => {
     was_killed = kill_at(operation, if was_on { with_sendmail } else { "" })
-    if operation == operation_limit { expect not was_killed }
     next = run_command("{command} {if was_on { "" } else { with_sendmail }}")
     is_remade = next.stdout.contains("issue-0001.eml (2 posts)")
     expect next.exit_code == 0 and run_command("{command} {with_sendmail}").exit_code == 0
@@ -781,9 +797,7 @@ test "a run that's killed beside its mailer leaves no copy once the issue is ski
 
 test "runs that overlap send each issue once, in order" with scenarios {
   with_busy_mailbox(() => {
-    sending = "{command} --max-age 0s --wait 1h --mailer slow {addresses}"
-    results = simulate(only: [], () => tasks.map_index(3, _ => run_command(sending)))
-    expect results.all(result => result.exit_code == 0)
+    run_overlapping("{command} --max-age 0s --mailer slow {addresses}")
     expect_sent([1, 2], repeats: 0)
   })
 }
@@ -802,12 +816,12 @@ test "a run that's told to stop lets its mailer finish, and starts no other" wit
 
 test "a run that's told to stop before it's done with the mailbox sends nothing" with scenarios {
   with_busy_mailbox(() => {
-    scenarios.set_disk_fault(:slow(100ms))
-    process = scenarios.start_command("{command} {with_sendmail}")
-    while read_file("out/issue-0001.eml") is none { scenarios.wait(50ms) }
-    process.signal(:term)
-    expect process.wait_for_exit(1m) == 143
-    expect process.stdout().ends_with("1 post waiting\n1 issue unsent\n") and process.stderr() == ""
+    stopped = interrupt("{command} {with_sendmail}", :term, () => {
+      read_file("out/issue-0001.eml") is not none
+    })
+
+    expect stopped.exit_code == 143
+    expect stopped.stdout.ends_with("1 post waiting\n1 issue unsent\n") and stopped.stderr == ""
     expect handed_over().is_empty()
   })
 }
@@ -954,11 +968,7 @@ test "a wrong urgent address is named, and changes nothing" with scenarios {
     "--urgent notices {with_urgent}",
     "{with_urgent} --urgent notices",
   )
-  with_mailbox(old_post(1), () => {
-    refused = run_command("mbox out {option}")
-    expect refused.exit_code == 2 and refused.stdout == "" and refused.stderr.contains("--urgent")
-    expect read_file("mbox") == old_post(1) and not main_host().run_function(() => io.exists("out"))
-  })
+  expect_wrong_option(option, "--urgent")
 }
 
 // A notice that answers the first of two waiting posts.
@@ -986,9 +996,7 @@ test "whatever fails, a notice comes out once, after what it answers and ahead o
 
 test "runs that overlap publish and send a notice once" with scenarios {
   with_urgent_reply(() => {
-    hurried = "mbox out {with_urgent} --wait 1h --mailer slow {addresses}"
-    results = simulate(only: [], () => tasks.map_index(3, _ => run_command(hurried)))
-    expect results.all(result => result.exit_code == 0)
+    run_overlapping("mbox out {with_urgent} --mailer slow {addresses}")
     expect issues() == [["party", "off"]]
     expect_sent([1], repeats: 0)
   })
@@ -1187,12 +1195,7 @@ fn has_half_saved_copy() -> Bool {
 test "a half-saved copy of an issue is removed by a run with sending off" with scenarios {
   with_mailbox(old_post(1), () => {
     write_file("out/notes", "")
-    scenarios.set_disk_fault(:slow(100ms))
-    process = scenarios.start_command("mbox out {with_sendmail}")
-    while not has_half_saved_copy() { scenarios.wait(50ms) }
-    process.signal(:kill)
-    scenarios.set_disk_fault(:ok)
-
+    _ = interrupt("mbox out {with_sendmail}", :kill, has_half_saved_copy)
     expect run_command("mbox out").exit_code == 0
     expect hidden_files() == [".state"]
   })
@@ -1237,10 +1240,7 @@ test "after a kill at any point, a run that succeeds leaves only the files that 
     with scenarios {
   set_time_limit(120s)
   operation = each(1..=operation_limit)
-  expect_tidy_after(each("", with_sendmail), () => {
-    was_killed = kill_at(operation, with_sendmail)
-    if operation == operation_limit { expect not was_killed }
-  })
+  expect_tidy_after(each("", with_sendmail), () => { _ = kill_at(operation, with_sendmail) })
 }
 
 test "whatever fails, the next run that succeeds leaves only the files that should be there"
