@@ -57,7 +57,7 @@ Options is cli.Cli {
   skip as "--skip N"
 }
 
-fn main() -> u8 {
+pub fn main() -> u8 {
   options = cli.read<Options>("digest") catch e { return cli.report(e) }
   (exit_code, signal) = sockets.until_signal([:term, :int, :hup], stop_grace, () => run(options))
   if signal is some(kind) { Signals.exit_with_signal(kind) }

@@ -1,53 +1,24 @@
 // These tests run the real main on a simulated machine.
 import file_details
 import io
-import sim
-import tasks
-import unix
-import extra/mime
 import server/scenarios { CommandResult, main_host, read_file, run_command, write_file }
-import ./end_to_end/posts {
+import ./end_to_end/helpers/interruptions {
+  busy_command, expect_drained, interrupt, interrupt_after_overwrite, kill_at, operation_limit,
+  run_overlapping, with_busy_mailbox,
+}
+import ./end_to_end/helpers/machine {
+  deliver, has_folder, hidden_files, issued_messages, issues, names_in, never_overdue, set_aside,
+  with_mailbox, with_urgent,
+}
+import ./end_to_end/helpers/mailers {
+  FakeRelay, Relay, addresses, expect_sent, expect_whole_issues, handed_over, with_sendmail,
+  with_two_unsent,
+}
+import ./end_to_end/helpers/posts {
   fresh_post, fresh_post_size, notice, old_conversation, old_post, post_with, torn,
 }
 
-fn with_mailbox(contents: Str, scene: fn()) {
-  scenarios.run(
-    main,
-    autostart: false,
-    files: [("mbox", contents)],
-    other_programs: run_mailer,
-    scene,
-  )
-}
-
-// Returns the messages in each issue, as a mail program finds them.
-fn issued_messages() -> List<List<Text>> {
-  var found = List<List<Text>>()
-  while read_file("out/issue-{(found.size + 1).zero_pad(4)}.eml") is some(text) {
-    (root, problems) = mime.parse(text, mime.Limits {})
-    expect problems.is_empty()
-    found.push(root.parts[1].parts.map(part => part.body.utf8_lossy()))
-  }
-
-  found
-}
-
-// Returns the subjects of the posts in each issue.
-fn issues() -> List<List<Text>> {
-  issued_messages().map(messages => messages.map(message => {
-    mime.Headers.parse(message).get_text("subject") else panic("every post has a subject")
-  }))
-}
-
-// Returns the contents of each file that was set aside.
-fn set_aside() -> List<Text> {
-  var found = List<Text>()
-  while read_file("out/incomplete-{(found.size + 1).zero_pad(4)}.mbox") is some(text) {
-    found.push(text)
-  }
-
-  found
-}
+with Relay = FakeRelay {}
 
 test "full issues are published, and the rest waits until it's overdue" with scenarios {
   (b, c) = (fresh_post("b"), fresh_post("c"))
@@ -211,73 +182,14 @@ test "a wrong option is refused" with scenarios {
   with_mailbox("", () => { expect run_command("mbox out {option}").exit_code == 2 })
 }
 
-// ## Crashes and races
-
-const command = "mbox out --max-size 400"
-
-// `command` publishes a and its reply, sets the torn delivery aside, and moves b to the top.
-fn with_busy_mailbox(scene: fn()) {
-  with_mailbox(fresh_post("reply", answers: "a") + fresh_post("b") + fresh_post("a") + torn, scene)
-}
-
-// Appends to the mailbox as a mailer does, durably and in place.
-fn deliver(message: Str) {
-  main_host().run_function(() => {
-    file = io.open_to_write("mbox")
-    file.add(message)
-    file.sync()
-  })
-}
-
-// More than the file operations of any run here.
-const operation_limit = 200
-
-// Runs `command`, and kills it before this file operation. Returns false if it ended first.
-fn kill_at(operation: Int, options: Str = "") -> Bool {
-  (_, killed) =
-    sim.pause_at_file_operation(operation, 1m, () => run_command("{command} {options}"), sim.kill)
-  if operation == operation_limit { expect killed is none }
-  killed is not none
-}
-
-// Starts a run on a slow disk, sends it a signal as soon as `is_time`, and waits for it to end.
-fn interrupt(arguments: Str, signal: unix.SignalKind, is_time: fn() -> Bool) -> CommandResult {
-  scenarios.set_disk_fault(:slow(100ms))
-  process = scenarios.start_command(arguments)
-  while not is_time() { scenarios.wait(50ms) }
-  process.signal(signal)
-  exit_code = process.wait_for_exit(1m) else panic("a run ends within a minute of a signal")
-  scenarios.set_disk_fault(:ok)
-  CommandResult { exit_code, stdout: process.stdout(), stderr: process.stderr() }
-}
-
-fn interrupt_after_overwrite(signal: unix.SignalKind) {
-  _ = interrupt(command, signal, () => (read_file("mbox") else "").has(0))
-}
-
-// Makes three runs at the same time, which all have to succeed.
-fn run_overlapping(arguments: Str) {
-  results = simulate(only: [], () => tasks.map_index(3, _ => run_command("{arguments} --wait 1h")))
-  expect results.all(result => result.exit_code == 0)
-}
-
-// Drains the busy mailbox, and checks that its mail and the `later` posts each came out once.
-fn expect_drained(later: [Text]) {
-  expect run_command("{command} --max-age 0s").exit_code == 0
-  expect issues().flat_map(posts => posts) == ["a", "reply", "b"].map(s => copy s) + later
-  expect read_file("out/incomplete-0001.mbox") == torn
-  expect read_file("out/incomplete-0002.mbox") is none
-  expect read_file("mbox") == "" and read_file("mbox.lock") is none
-}
-
 test "whatever fails, each message comes out once, with those that arrive afterward"
     with scenarios {
   with_busy_mailbox(() => {
-    _ = simulate(() => run_command(command))
+    _ = simulate(() => run_command(busy_command))
     later: List<Text> = each([], ["c"], ["c", "d", "e", "f"])
     for id in later { deliver(fresh_post(id)) }
 
-    expect run_command(command).exit_code == 0
+    expect run_command(busy_command).exit_code == 0
     scenarios.power_loss()
     expect_drained(later)
   })
@@ -287,7 +199,7 @@ test "whatever fails in a recovery, the new mail is kept" with scenarios {
   with_busy_mailbox(() => {
     interrupt_after_overwrite(:kill)
     deliver(fresh_post("c"))
-    _ = simulate(() => run_command(command))
+    _ = simulate(() => run_command(busy_command))
     deliver(fresh_post("d"))
     expect_drained(["c", "d"])
   })
@@ -303,7 +215,7 @@ test "a kill at any point loses no later mail, and repeats no issue that was mov
     scenarios.remove_file("out/issue-0001.eml")
     deliver(fresh_post("c"))
 
-    expect run_command(command).exit_code == 0
+    expect run_command(busy_command).exit_code == 0
     if moved_out is some(text) {
       expect read_file("out/issue-0001.eml") is none
       write_file("out/issue-0001.eml", text)
@@ -319,14 +231,14 @@ test "a second delivery of the very same bytes isn't taken for the first" with s
   with_mailbox(message, () => {
     _ = kill_at(each(1..=operation_limit))
     deliver(message)
-    expect run_command(command).exit_code == 0
+    expect run_command(busy_command).exit_code == 0
     expect issues().flat_map(posts => posts).sorted() == ["a", "a", "b", "b"]
   })
 }
 
 test "runs that overlap publish each post once" with scenarios {
   with_busy_mailbox(() => {
-    run_overlapping(command)
+    run_overlapping(busy_command)
     expect_drained([])
   })
 }
@@ -370,22 +282,20 @@ test "a run that's told to stop first finishes with the mailbox" with scenarios 
   with_busy_mailbox(() => {
     interrupt_after_overwrite(each(:term, :int, :hup))
     expect read_file("mbox") == b and read_file("mbox.lock") is none
-    expect run_command(command) == CommandResult { stdout: "1 post waiting\n" }
+    expect run_command(busy_command) == CommandResult { stdout: "1 post waiting\n" }
   })
 }
 
 test "a run that's waiting for a lock stops at once" with scenarios {
   with_busy_mailbox(() => {
     write_file("mbox.lock", "4711\n")
-    process = scenarios.start_command(command)
+    process = scenarios.start_command(busy_command)
     scenarios.wait(1s)
     process.signal(:term)
     expect process.wait_for_exit(1s) == 143
     expect read_file("mbox.lock") == "4711\n" and issues().is_empty()
   })
 }
-
-// ## Any history
 
 type Event =
   | post
@@ -427,7 +337,7 @@ fn play(event: Event, edit delivered: Delivered) {
       delivered.torn.add(stump)
     }
     :half_a_day => scenarios.move_clock(12h)
-    :whole_run => { expect run_command(command).exit_code == 0 }
+    :whole_run => { expect run_command(busy_command).exit_code == 0 }
     :killed_run(operation) => _ = kill_at(operation)
     :power_cut => scenarios.power_loss()
   }
@@ -440,7 +350,7 @@ test "after any history, each message is read once, whole, and after what it ans
   with_mailbox("", () => {
     var delivered = Delivered {}
     for event in history { play(event, edit delivered) }
-    expect run_command("{command} --max-age 0s").exit_code == 0
+    expect run_command("{busy_command} --max-age 0s").exit_code == 0
     expect read_file("mbox") == ""
 
     digests = issued_messages()
@@ -455,71 +365,6 @@ test "after any history, each message is read once, whole, and after what it ans
     expect set_aside().join("") == delivered.torn
   })
 }
-
-// ## Sending
-
-const addresses = "--from digest@example.org --to members@example.org"
-const with_sendmail = "--mailer sendmail {addresses}"
-
-// What the mailers were handed. It's kept off the machine, so no crash loses it.
-port Relay {
-  record(attempt: Attempt)
-}
-
-data Attempt { arguments: List<Text>, input: Text }
-shared type FakeRelay { attempts: List<Attempt> = [] }
-
-FakeRelay is Relay {
-  fn record(edit self, attempt: Attempt) { @attempts.push(attempt) }
-}
-
-with Relay = FakeRelay {}
-
-// Plays each of the mailers that the tests name.
-fn run_mailer(name: Str) -> u8 {
-  input = io.read_stdin() catch _ { return 74 }
-  Relay.record(Attempt { arguments: Env.args().map(word => "{word}"), input: input.utf8_lossy() })
-  match name {
-    "sendmail" | "true" => 0
-    "chatty" => {
-      Console.print("queued")
-      io.report(0, "the relay is slow")
-    }
-    "loopback" => {
-      post_back() catch _ { return 75 }
-      0
-    }
-    "slow" => if tasks.sleep(10s) is :woke { 0 } else { 1 }
-    "stuck" => if tasks.sleep(24h) is :woke { 0 } else { 1 }
-    else => 1
-  }
-}
-
-// Delivers a post to the mailbox, and fails unless its locks are free.
-fn post_back() {
-  mailbox.with_locks(
-    mailbox.Location { path: "mbox" },
-    0s,
-    _ => io.open_to_write("mbox").add(fresh_post("back")),
-  )
-}
-
-fn Attempt.field(self, name: Str) -> Text {
-  mime.Headers.parse(@input).get_text(name) else panic("every message has this field")
-}
-
-// Returns the number of the issue in each attempt.
-fn handed_over() -> List<Int> {
-  Relay.attempts.map(attempt => {
-    attempt.field("subject").trim_prefix("Digest, issue ").to_int() else panic("it's an issue")
-  })
-}
-
-fn has_folder() -> Bool { main_host().run_function(() => io.exists("out")) }
-
-fn names_in(folder: Path) -> List<Text> { main_host().run_function(() => io.list_names(folder)) }
-
-fn hidden_files() -> List<Text> { names_in("out").filter(name => name.starts_with(".")) }
 
 test "an issue is addressed and sent once, and what's set aside isn't" with scenarios {
   with_mailbox(old_conversation() + torn, () => {
@@ -643,19 +488,6 @@ test "a wrong option for sending is named, and changes nothing" with scenarios {
   expect_wrong_option(options, name)
 }
 
-// Issues 42 and 43 are unsent.
-fn with_two_unsent(scene: fn()) {
-  with_mailbox(old_conversation(), () => {
-    write_file("out/issue-0041.eml", "Subject: Digest, issue 41\n\nA back issue.\n")
-    refused = run_command("mbox out --max-size 1 --mailer false {addresses}")
-    expect refused.exit_code == 75 and refused.stderr.contains("issue-0042.eml")
-    expect refused.stdout
-      == "published issue-0042.eml (1 post)\npublished issue-0043.eml (1 post)\n0 posts waiting\n2 issues unsent\n"
-    Relay.attempts.clear()
-    scene()
-  })
-}
-
 test "a skipped issue keeps its file, and lets the rest go" with scenarios {
   with_two_unsent(() => {
     deliver(old_post(3))
@@ -715,37 +547,11 @@ test "a skip is left for later along with a busy mailbox" with scenarios {
   })
 }
 
-// ## Crashes and races in sending
-
-// Checks that each attempt was the whole published issue, and had that issue's own Message-ID.
-fn expect_whole_issues() {
-  var ids = Map<Int, Text>()
-  for at, number in handed_over() {
-    attempt = Relay.attempts[at]
-    id = copy ids.get_or_insert(number, attempt.field("message-id"))
-    expect attempt.input
-      == "From: digest@example.org\nTo: members@example.org\nMessage-ID: {id}\n"
-        + (try read_file("out/issue-{number.zero_pad(4)}.eml"))
-  }
-
-  expect Set.of(ids.values()).size == ids.size
-}
-
-// Checks that just these issues were handed over, in order, with up to `repeats` tries over again.
-fn expect_sent(numbers: [Int], repeats: Int) {
-  var tried = handed_over()
-  expect tried.size <= numbers.size + repeats
-  tried.dedup()
-  expect tried == numbers
-  expect_whole_issues()
-  expect hidden_files() == [".state"]
-}
-
 test "whatever fails, each issue is sent whole and in order, and at most one is repeated"
     with scenarios {
   set_time_limit(120s)
   with_busy_mailbox(() => {
-    sending = "{command} --max-age 0s {with_sendmail}"
+    sending = "{busy_command} --max-age 0s {with_sendmail}"
     first = simulate(() => run_command(sending))
     expect run_command(sending).exit_code == 0
     scenarios.power_loss()
@@ -772,9 +578,9 @@ test "after a kill, an issue is sent just if the run that made it had sending on
   was_on = each(true, false)
   with_busy_mailbox(() => {
     was_killed = kill_at(operation, if was_on { with_sendmail } else { "" })
-    next = run_command("{command} {if was_on { "" } else { with_sendmail }}")
+    next = run_command("{busy_command} {if was_on { "" } else { with_sendmail }}")
     is_remade = next.stdout.contains("issue-0001.eml (2 posts)")
-    expect next.exit_code == 0 and run_command("{command} {with_sendmail}").exit_code == 0
+    expect next.exit_code == 0 and run_command("{busy_command} {with_sendmail}").exit_code == 0
     expect_drained([])
     if was_on != is_remade {
       expect_sent([1], repeats: if was_on and was_killed { 1 } else { 0 })
@@ -797,7 +603,7 @@ test "a run that's killed beside its mailer leaves no copy once the issue is ski
 
 test "runs that overlap send each issue once, in order" with scenarios {
   with_busy_mailbox(() => {
-    run_overlapping("{command} --max-age 0s --mailer slow {addresses}")
+    run_overlapping("{busy_command} --max-age 0s --mailer slow {addresses}")
     expect_sent([1, 2], repeats: 0)
   })
 }
@@ -816,7 +622,7 @@ test "a run that's told to stop lets its mailer finish, and starts no other" wit
 
 test "a run that's told to stop before it's done with the mailbox sends nothing" with scenarios {
   with_busy_mailbox(() => {
-    stopped = interrupt("{command} {with_sendmail}", :term, () => {
+    stopped = interrupt("{busy_command} {with_sendmail}", :term, () => {
       read_file("out/issue-0001.eml") is not none
     })
 
@@ -881,11 +687,6 @@ test "any series of runs prints and sends what a queue of numbers would" (runs: 
     expect_whole_issues()
   })
 }
-
-// ## Urgent posts
-
-const with_urgent = "--urgent notices@example.org"
-const never_overdue = "--max-age 876000h"
 
 test "a notice is published at once, and the other posts wait unchanged" with scenarios {
   (question, reply) = (old_post(1), old_post(2, answers: 1))
@@ -1002,8 +803,6 @@ test "runs that overlap publish and send a notice once" with scenarios {
   })
 }
 
-// ## Issues that come back
-
 const returned_issue = """
   From digest@example.org Sun Jan  5 22:00:00 2020
   From: digest@example.org
@@ -1099,8 +898,6 @@ test "however a sent issue comes back, it's kept intact, and no post goes out tw
   })
 }
 
-// ## Mail that's easy to misread
-
 test "a notice with prose that resembles a From line is published whole" with scenarios {
   body = "When: From dusk Sat Jan 9 18:30 until 2300\nWhere: Hill Farm\n\nBring a coat."
   with_mailbox(old_post(1) + notice(3, "Star party moved", body), () => {
@@ -1186,8 +983,6 @@ test "a multipart that quotes its closing boundary is published only if it's who
   })
 }
 
-// ## What a killed run leaves
-
 fn has_half_saved_copy() -> Bool {
   hidden_files().any(name => name.contains("unsent") and name.ends_with(".saving~"))
 }
@@ -1246,5 +1041,7 @@ test "after a kill at any point, a run that succeeds leaves only the files that 
 test "whatever fails, the next run that succeeds leaves only the files that should be there"
     with scenarios {
   set_time_limit(120s)
-  expect_tidy_after("", () => { _ = simulate(() => run_command("{command} {with_sendmail}")) })
+  expect_tidy_after("", () => {
+    _ = simulate(() => run_command("{busy_command} {with_sendmail}"))
+  })
 }
