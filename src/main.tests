@@ -20,130 +20,6 @@ import ./end_to_end/helpers/posts {
 
 with Relay = FakeRelay {}
 
-test "full issues are published, and the rest waits until it's overdue" with scenarios {
-  (b, c) = (fresh_post("b"), fresh_post("c"))
-  with_mailbox(fresh_post("reply", answers: "a") + b + fresh_post("a"), () => {
-    expect run_command("mbox out") == CommandResult { stdout: "3 posts waiting\n" }
-    expect run_command("mbox out --max-size 400")
-      == CommandResult { stdout: "published issue-0001.eml (2 posts)\n1 post waiting\n" }
-    expect read_file("mbox") == b and read_file("mbox.lock") is none
-
-    scenarios.move_clock(23h)
-    write_file("mbox", b + c)
-    expect run_command("mbox out").stdout == "2 posts waiting\n"
-    scenarios.move_clock(1h)
-    expect run_command("mbox out").stdout == "published issue-0002.eml (2 posts)\n0 posts waiting\n"
-    expect issues() == [["a", "reply"], ["b", "c"]] and read_file("mbox") == ""
-    expect run_command("mbox out") == CommandResult { stdout: "0 posts waiting\n" }
-  })
-}
-
-fn from_ann(answers: Str = "") -> Text {
-  post_with("Saturn", from: "Ann <ann@example.org>", id: "1", answers: answers)
-}
-
-fn from_bob() -> Text {
-  post_with("Re: Saturn", from: "Bob <bob@example.org>", id: "2", answers: "1", body: "Titan too.")
-}
-
-test "an issue is due at just the size that the mailbox stores" with scenarios {
-  with_mailbox(from_ann() + from_bob(), () => {
-    expect run_command("mbox out {never_overdue} --max-size 314")
-      == CommandResult { stdout: "2 posts waiting\n" }
-    expect run_command("mbox out {never_overdue} --max-size 313")
-      == CommandResult { stdout: "published issue-0001.eml (2 posts)\n0 posts waiting\n" }
-  })
-}
-
-test "posts that answer each other share an issue, however small it should be" with scenarios {
-  reply =
-    post_with("Re: Saturn", from: "Cy <cy@example.org>", id: "3", answers: "2", body: "And Rhea.")
-  with_mailbox(reply + from_ann(answers: "2") + from_bob(), () => {
-    expect run_command("mbox out --max-size 1") == CommandResult {
-      stdout: "published issue-0001.eml (2 posts)\npublished issue-0002.eml (1 post)\n0 posts waiting\n",
-    }
-
-    expect issued_messages()[1][0].ends_with("And Rhea.\n")
-  })
-}
-
-test "a post whose From line has no date is due at once, and takes others along" with scenarios {
-  undated = "From cy@example.org\nFrom: Cy <cy@example.org>\nSubject: M42\n"
-    + "Message-ID: <3@example.org>\n\nFour stars in the Trapezium.\n\n"
-  with_mailbox(from_ann() + undated, () => {
-    expect run_command("mbox out {never_overdue}")
-      == CommandResult { stdout: "published issue-0001.eml (2 posts)\n0 posts waiting\n" }
-  })
-}
-
-test "an incomplete delivery is set aside even if no issue is due" with scenarios {
-  (first, half, reply) =
-    (fresh_post("a"), copy fresh_post("b")[..150], fresh_post("c", answers: "b"))
-  with_mailbox(first + half + reply, () => {
-    expect run_command("mbox out").stdout
-      == "set aside incomplete-0001.mbox (it ends in its body)\n2 posts waiting\n"
-    expect read_file("out/incomplete-0001.mbox") == half and read_file("mbox") == first + reply
-  })
-}
-
-test "each incomplete delivery gets a file and a reason of its own" with scenarios {
-  cut = "From cy@example.org Sun Jan  5 22:00:00 2020\nFrom: Cy <cy@example.org>\nSubj"
-  stump = "From di@exam"
-  with_mailbox("{cut}{from_ann()}{stump}", () => {
-    expect run_command("mbox out {never_overdue}") == CommandResult {
-      stdout: "set aside incomplete-0001.mbox (it ends in its header)\n"
-        + "set aside incomplete-0002.mbox (it has no whole From line)\n1 post waiting\n",
-    }
-
-    expect set_aside() == [cut, stump] and read_file("mbox") == from_ann()
-  })
-}
-
-test "a file that isn't a mailbox is left alone" with scenarios {
-  contents = each("Friday: star party\n", "Friday: star party\nBring a flask.\n")
-  with_mailbox(contents, () => {
-    expect run_command("mbox out")
-      == CommandResult { exit_code: 1, stderr: "digest: \"mbox\" isn't a mailbox\n" }
-    expect read_file("mbox") == contents
-    expect run_command("typo out")
-      == CommandResult { exit_code: 1, stderr: "digest: \"typo\": no such file or folder\n" }
-  })
-}
-
-test "a file is left alone even if its first bytes could begin a delivery" with scenarios {
-  contents = each("\0\0\0\u{18}ftypmp42", "From the secretary\n\nDues are due.\n")
-  with_mailbox(contents, () => {
-    expect run_command("mbox out")
-      == CommandResult { exit_code: 1, stderr: "digest: \"mbox\" isn't a mailbox\n" }
-    expect read_file("mbox") == contents
-  })
-}
-
-// What a delivery leaves if it stops before its first field has a name.
-type Stump = zeros | cut(size: StumpSize)
-type StumpSize = Int where 1 <= it <= 45
-type Stumps = List<Stump> where 1 <= it.size <= 4
-
-test "stumps alone are set aside, but not when they're the start of some other file" (
-  stumps: Stumps,
-) with scenarios {
-  contents = stumps
-    .map(stump => match stump {
-      :zeros => "\0\0\0"
-      :cut(size) => copy fresh_post("a")[..size]
-    })
-    .join("")
-  with_mailbox(contents, () => {
-    expect run_command("mbox out").exit_code == 0
-    expect read_file("mbox") == ""
-    expect set_aside().join("") == contents
-
-    other = "{contents[..min(contents.size, 20)]} star party\nBring a flask.\n"
-    write_file("mbox", other)
-    expect run_command("mbox out").exit_code == 1 and read_file("mbox") == other
-  })
-}
-
 test "a mailbox that stays locked is left for later" with scenarios {
   with_mailbox(fresh_post("a"), () => {
     write_file("mbox.lock", "4711\n")
@@ -688,76 +564,6 @@ test "any series of runs prints and sends what a queue of numbers would" (runs: 
   })
 }
 
-test "a notice is published at once, and the other posts wait unchanged" with scenarios {
-  (question, reply) = (old_post(1), old_post(2, answers: 1))
-  with_mailbox(question + notice(3) + reply, () => {
-    expect run_command("mbox out {never_overdue} {each("", "--urgent other@example.org")}")
-      == CommandResult { stdout: "3 posts waiting\n" }
-    expect run_command("mbox out {never_overdue} {with_urgent}")
-      == CommandResult { stdout: "published issue-0001.eml (1 post)\n2 posts waiting\n" }
-    expect issues() == [["Tonight is off"]] and read_file("mbox") == question + reply
-    expect run_command("mbox out {with_urgent}")
-      == CommandResult { stdout: "published issue-0002.eml (2 posts)\n0 posts waiting\n" }
-  })
-}
-
-test "a notice goes ahead of overdue posts, in an issue of its own" with scenarios {
-  with_mailbox(old_conversation() + notice(3), () => {
-    expect run_command("mbox out {with_urgent}").stdout
-      == "published issue-0001.eml (1 post)\npublished issue-0002.eml (2 posts)\n0 posts waiting\n"
-    expect issues() == [["Tonight is off"], ["Saturn", "Saturn"]]
-  })
-}
-
-test "only the address in the From field makes a post urgent" with scenarios {
-  deliveries = [
-    post_with("Mars", from: `"notices@example.org" <eve@example.org>`, sender: "eve@example.org"),
-    post_with("M42", from: "Cy <cy@example.org>", sender: "notices@example.org"),
-    post_with("Tonight is off", from: "Club <NOTICES@Example.ORG>", sender: "bounce@example.org"),
-    post_with("M31", from: "oldnotices@example.org", sender: "oldnotices@example.org"),
-    post_with("Venus", sender: "notices@example.org"),
-    post_with("Aurora", from: "alerts@example.org (Aurora watch)", sender: "bounce@example.org"),
-  ]
-  with_mailbox(deliveries.join(""), () => {
-    expect run_command("mbox out {never_overdue} {with_urgent} --urgent Alerts@example.org")
-      == CommandResult { stdout: "published issue-0001.eml (2 posts)\n4 posts waiting\n" }
-    expect issues() == [["Tonight is off", "Aurora"]]
-  })
-}
-
-test "notices that overflow an issue go on in the next, which isn't filled up" with scenarios {
-  later = notice(4, "The gate is shut", "Park in the lane.")
-    + notice(5, "Friday instead", "Bring a red torch.")
-  with_mailbox(old_post(1) + notice(3) + later, () => {
-    expect run_command("mbox out {never_overdue} --max-size 400 {with_urgent}").stdout
-      == "published issue-0001.eml (2 posts)\npublished issue-0002.eml (1 post)\n1 post waiting\n"
-    expect issues() == [["Tonight is off", "The gate is shut"], ["Friday instead"]]
-  })
-}
-
-test "an incomplete notice is set aside" with scenarios {
-  half = copy notice(3).trim_suffix("ng in.\n\n")
-  with_mailbox(old_post(1) + half, () => {
-    expect run_command("mbox out {never_overdue} {with_urgent}") == CommandResult {
-      stdout: "set aside incomplete-0001.mbox (it ends in its body)\n1 post waiting\n",
-    }
-
-    expect set_aside() == [half]
-  })
-}
-
-test "an urgent issue is numbered and sent like any other" with scenarios {
-  with_mailbox(old_post(1) + notice(3), () => {
-    write_file("out/issue-0041.eml", "Subject: Digest, issue 41\n\nA back issue.\n")
-    expect run_command("mbox out {never_overdue} {with_urgent} --mailer true {addresses}")
-      == CommandResult {
-        stdout: "published issue-0042.eml (1 post)\n1 post waiting\nsent issue-0042.eml\n",
-      }
-
-    expect_sent([42], repeats: 0)
-  })
-}
-
 test "a wrong urgent address is named, and changes nothing" with scenarios {
   option = each(
     "--urgent notices",
@@ -770,37 +576,6 @@ test "a wrong urgent address is named, and changes nothing" with scenarios {
     "{with_urgent} --urgent notices",
   )
   expect_wrong_option(option, "--urgent")
-}
-
-// A notice that answers the first of two waiting posts.
-fn with_urgent_reply(scene: fn()) {
-  reply = post_with("off", from: "notices@example.org", answers: "party")
-  with_mailbox(fresh_post("party") + fresh_post("other") + reply, scene)
-}
-
-test "whatever fails, a notice comes out once, after what it answers and ahead of the rest"
-    with scenarios {
-  set_time_limit(120s)
-  with_urgent_reply(() => {
-    _ = simulate(() => run_command("mbox out {with_urgent}"))
-    deliver(notice(3) + fresh_post("late"))
-    expect run_command("mbox out {with_urgent}").stdout.ends_with("\n2 posts waiting\n")
-    scenarios.power_loss()
-    expect run_command("mbox out --max-age 0s").exit_code == 0
-
-    // The two notices share an issue if the first run committed nothing.
-    found = issues()
-    expect found == [["party", "off"], ["Tonight is off"], ["other", "late"]]
-      or found == [["party", "off", "Tonight is off"], ["other", "late"]]
-  })
-}
-
-test "runs that overlap publish and send a notice once" with scenarios {
-  with_urgent_reply(() => {
-    run_overlapping("mbox out {with_urgent} --mailer slow {addresses}")
-    expect issues() == [["party", "off"]]
-    expect_sent([1], repeats: 0)
-  })
 }
 
 const returned_issue = """

@@ -38,6 +38,11 @@ pub fn old_post(id: Int, answers: Int? = none) -> Text {
 
 pub fn old_conversation() -> Text { old_post(1) + old_post(2, answers: 1) }
 
+// Returns `old_post(1)` with a From field.
+pub fn from_ann(answers: Str = "") -> Text {
+  post_with("Saturn", from: "Ann <ann@example.org>", id: "1", answers: answers)
+}
+
 pub fn notice(id: Int, subject: Str = "Tonight is off", body: Str = "Cloud is coming in.") -> Text {
   sender = "notices@example.org"
   post_with(subject, from: "Club <{sender}>", id: "{id}", body: body, sender: sender)
