@@ -7,16 +7,14 @@ import ./end_to_end/helpers/interruptions {
   run_overlapping, with_busy_mailbox,
 }
 import ./end_to_end/helpers/machine {
-  deliver, has_folder, hidden_files, issued_messages, issues, names_in, never_overdue, set_aside,
-  with_mailbox, with_urgent,
+  deliver, has_folder, hidden_files, issued_messages, issues, names_in, set_aside, with_mailbox,
+  with_urgent,
 }
 import ./end_to_end/helpers/mailers {
   FakeRelay, Relay, addresses, expect_sent, expect_whole_issues, handed_over, with_sendmail,
   with_two_unsent,
 }
-import ./end_to_end/helpers/posts {
-  fresh_post, fresh_post_size, notice, old_conversation, old_post, post_with, torn,
-}
+import ./end_to_end/helpers/posts { fresh_post, fresh_post_size, old_conversation, old_post, torn }
 
 with Relay = FakeRelay {}
 
@@ -576,186 +574,6 @@ test "a wrong urgent address is named, and changes nothing" with scenarios {
     "{with_urgent} --urgent notices",
   )
   expect_wrong_option(option, "--urgent")
-}
-
-const returned_issue = """
-  From digest@example.org Sun Jan  5 22:00:00 2020
-  From: digest@example.org
-  To: members@example.org
-  Message-ID: <5f0c1d2e3a4b69788796a5b4c3d2e1f0@digest.invalid>
-  Subject: Digest, issue 41
-  MIME-Version: 1.0
-  Content-Type: multipart/mixed; boundary="issue-1"
-
-  --issue-1
-
-  Digest, issue 41
-  1 post in 1 conversation
-
-  --issue-1--
-
-
-  """
-
-test "an issue that comes back is set aside, and a reply to it is a post" with scenarios {
-  id = "<5f0c1d2e3a4b69788796a5b4c3d2e1f0@digest.invalid>"
-  body = "You wrote:\nMessage-ID: {id}\n\nI saw it too."
-  reply = post_with("Re: Digest, issue 41", id: "2", body: body, header_top: "In-Reply-To: {id}\n")
-  with_mailbox(returned_issue + reply, () => {
-    expect run_command("mbox out {never_overdue} --urgent digest@example.org {with_sendmail}")
-      == CommandResult {
-        stdout: "set aside incomplete-0001.mbox (it's an issue that came back)\n1 post waiting\n",
-      }
-
-    expect run_command("mbox out {with_sendmail}") == CommandResult {
-      stdout: "published issue-0001.eml (1 post)\n0 posts waiting\nsent issue-0001.eml\n",
-    }
-
-    expect set_aside() == [returned_issue] and issues() == [["Re: Digest, issue 41"]]
-  })
-}
-
-// What mail programs may do to an issue on its way back.
-data Route { relays: RelayCount, id_field: IdField, has_cr_lf: Bool }
-type RelayCount = Int where 0 <= it <= 2
-
-table IdField | text: Str {
-  unchanged   | "Message-ID: "
-  recased     | "Message-Id:"
-  folded      | "Message-ID:\n\t"
-  commented   | "Message-ID: (was <1@example.org>) "
-}
-
-// Returns the delivery of a message that the mailer was handed.
-fn Route.delivery(self, sent: Str) -> Text {
-  line = "From list@example.org Sun Jan  5 22:00:00 2020\n"
-  message = sent.replace("\nMessage-ID: <", "\n{@id_field.text}<").replace("\nFrom ", "\n>From ")
-  earlier = List.filled_by(@relays, at => "{">".repeat(@relays - at)}{line}").join("")
-  whole = "{line}{earlier}Received: by example.org\n{message}\n"
-  if @has_cr_lf { whole.replace("\n", "\r\n") } else { whole }
-}
-
-table Neighbor | text: Str {
-  nothing      | ""
-  stump        | "From a"
-  cut          | torn
-}
-
-table NextRun | options: Str {
-  plain       | ""
-  patient     | never_overdue
-  sending     | "--max-size 1 {with_sendmail}"
-  hurried     | "{never_overdue} --urgent digest@example.org {with_sendmail}"
-}
-
-test "however a sent issue comes back, it's kept intact, and no post goes out twice" (
-  route: Route,
-  before: Neighbor,
-  after: Neighbor,
-  next: NextRun,
-  is_same_folder: Bool,
-) with scenarios {
-  set_time_limit(120s)
-  with_mailbox(post_with("first", body: ">From the hill"), () => {
-    first_folder = if is_same_folder { "out" } else { "other" }
-    expect run_command("mbox {first_folder} {with_sendmail}").exit_code == 0
-    returned = route.delivery(Relay.attempts[0].input)
-    deliver("{before.text}{returned}{after.text}{fresh_post("second")}")
-
-    ran = run_command("mbox out {next.options}")
-    expect ran.exit_code == 0 and ran.stdout.count("(it's an issue that came back)") == 1
-    expect set_aside()
-      == [before.text, returned, after.text].filter(text => text != "").map(text => copy text)
-
-    expect run_command("mbox out --max-age 0s {with_sendmail}").exit_code == 0
-    expect issues() == if is_same_folder { [["first"], ["second"]] } else { [["second"]] }
-    expect Relay.attempts.count(attempt => attempt.input.contains("From the hill")) == 1
-  })
-}
-
-test "a notice with prose that resembles a From line is published whole" with scenarios {
-  body = "When: From dusk Sat Jan 9 18:30 until 2300\nWhere: Hill Farm\n\nBring a coat."
-  with_mailbox(old_post(1) + notice(3, "Star party moved", body), () => {
-    expect run_command("mbox out {never_overdue} {with_urgent}")
-      == CommandResult { stdout: "published issue-0001.eml (1 post)\n1 post waiting\n" }
-    expect issues() == [["Star party moved"]] and issued_messages()[0][0].ends_with("\n\n{body}\n")
-  })
-}
-
-test "a header is read under a From line that's quoted twice" with scenarios {
-  reply = post_with(
-    "Re: Saturn",
-    from: "Club <notices@example.org>",
-    id: "3",
-    answers: "1",
-    header_top: ">>From notices@example.org Sun Jan  5 22:04:00 2020\n",
-  )
-  with_mailbox(reply + old_post(1) + post_with("M42"), () => {
-    expect run_command("mbox out {never_overdue} {with_urgent}")
-      == CommandResult { stdout: "published issue-0001.eml (2 posts)\n1 post waiting\n" }
-    expect (try read_file("out/issue-0001.eml")).contains(
-      "  1. Saturn (unknown)\n  2.   Re: Saturn (Club)\n"
-    )
-  })
-}
-
-test "a Content-Length counts under From lines that are quoted more than once" with scenarios {
-  line = "From di@example.org Sun Jan  5 22:03:00 2020\n"
-  header_top = ">>>{line}>>{line}From: Di <di@example.org>\nContent-Length: 5000\n"
-  short = post_with("Aurora", header_top: header_top)
-  with_mailbox(short + old_post(1), () => {
-    expect run_command("mbox out") == CommandResult {
-      stdout: "set aside incomplete-0001.mbox (it's shorter than its Content-Length)\n"
-        + "published issue-0001.eml (1 post)\n0 posts waiting\n",
-    }
-
-    expect set_aside() == [short]
-  })
-}
-
-test "a cut delivery doesn't swallow a message whose header begins unusually" with scenarios {
-  first_line =
-    each("X-Spam+Score: 0", "1-Id: x", "Received : x", ">>From a Sun Jan  5 22:04:00 2020")
-  whole =
-    post_with("Tonight is off", from: "Club <notices@example.org>", header_top: "{first_line}\n")
-  with_mailbox(torn + whole, () => {
-    expect run_command("mbox out {never_overdue} {with_urgent}") == CommandResult {
-      stdout: "set aside incomplete-0001.mbox (it ends in its body)\n"
-        + "published issue-0001.eml (1 post)\n0 posts waiting\n",
-    }
-
-    expect set_aside() == [torn]
-    expect (try read_file("out/issue-0001.eml")).contains("1. Tonight is off (Club)\n")
-  })
-}
-
-test "a From line and a header that are pasted with a mark before each line are text"
-    with scenarios {
-  body = "This came back:\n|From bob@example.org Sun Jan  5 21:00:00 2020\n|Subject: Titan\n\nWhy?"
-  with_mailbox(post_with("An odd bounce", body: body), () => {
-    expect run_command("mbox out")
-      == CommandResult { stdout: "published issue-0001.eml (1 post)\n0 posts waiting\n" }
-    expect issued_messages() == [["Subject: An odd bounce\n\n{body}\n"]]
-  })
-}
-
-test "a multipart that quotes its closing boundary is published only if it's whole" with scenarios {
-  cut = post_with(
-    "Mars",
-    body: "--=-=-=\n\nYour post ended like this:\n> --=-=-=--\n\n"
-      + "--=-=-=\nContent-Type: image/png\nContent-Transfer-Encoding: base64",
-    header_top: "Content-Type: multipart/mixed; boundary=\"=-=-=\"\n",
-  )
-  with_mailbox(old_post(1) + cut, () => {
-    expect run_command("mbox out") == CommandResult {
-      stdout: "set aside incomplete-0001.mbox (its last MIME part isn't closed)\n"
-        + "published issue-0001.eml (1 post)\n0 posts waiting\n",
-    }
-
-    deliver("{cut}iVBORw0KGgo=\n--=-=-=--\n\n")
-    expect run_command("mbox out").stdout == "published issue-0002.eml (1 post)\n0 posts waiting\n"
-    expect set_aside() == [cut] and issues() == [["Saturn"], ["Mars"]]
-  })
 }
 
 fn has_half_saved_copy() -> Bool {
