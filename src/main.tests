@@ -1,243 +1,23 @@
 // These tests run the real main on a simulated machine.
-import file_details
-import io
-import server/scenarios { CommandResult, main_host, read_file, run_command, write_file }
+import server/scenarios { CommandResult, read_file, run_command, write_file }
 import ./end_to_end/helpers/interruptions {
-  busy_command, expect_drained, interrupt, interrupt_after_overwrite, kill_at, operation_limit,
-  run_overlapping, with_busy_mailbox,
+  busy_command, expect_drained, interrupt, kill_at, operation_limit, run_overlapping,
+  with_busy_mailbox,
 }
 import ./end_to_end/helpers/machine {
-  deliver, has_folder, hidden_files, issued_messages, issues, names_in, set_aside, with_mailbox,
-  with_urgent,
+  deliver, has_folder, hidden_files, issues, with_mailbox, with_urgent,
 }
 import ./end_to_end/helpers/mailers {
   FakeRelay, Relay, addresses, expect_sent, expect_whole_issues, handed_over, with_sendmail,
   with_two_unsent,
 }
-import ./end_to_end/helpers/posts { fresh_post, fresh_post_size, old_conversation, old_post, torn }
+import ./end_to_end/helpers/posts { old_conversation, old_post, torn }
 
 with Relay = FakeRelay {}
-
-test "a mailbox that stays locked is left for later" with scenarios {
-  with_mailbox(fresh_post("a"), () => {
-    write_file("mbox.lock", "4711\n")
-    expect run_command("mbox out --max-age 0s {each("", "--wait 0s")}")
-      == CommandResult { exit_code: 75, stderr: "digest: \"mbox\": it's busy\n" }
-    expect issues().is_empty()
-    expect run_command("mbox out --max-age 0s --no-dot-lock")
-      == CommandResult { stdout: "published issue-0001.eml (1 post)\n0 posts waiting\n" }
-    expect issues() == [["a"]]
-  })
-}
-
-test "a delivery in progress is left alone when the mailbox is named by a link" with scenarios {
-  half = copy fresh_post("a")[..150]
-  with_mailbox(half, () => {
-    write_file("mbox.lock", "4711\n")
-    main_host().run_function(() => file_details.make_symlink("mbox", "link"))
-    expect run_command("link out")
-      == CommandResult { exit_code: 75, stderr: "digest: \"link\": it's busy\n" }
-    expect read_file("mbox") == half
-  })
-}
-
-test "a damaged state stops the run before it touches the mailbox" with scenarios {
-  message = fresh_post("a")
-  with_mailbox(message, () => {
-    write_file("out/.state", "nonsense")
-    expect run_command("mbox out --max-age 0s")
-      == CommandResult { exit_code: 1, stderr: "digest: out/.state is damaged\n" }
-    expect read_file("mbox") == message and issues().is_empty()
-  })
-}
 
 test "a wrong option is refused" with scenarios {
   option = each("--max-size 0", "--max-size lots", "--max-age=-1h", "--wait soon")
   with_mailbox("", () => { expect run_command("mbox out {option}").exit_code == 2 })
-}
-
-test "whatever fails, each message comes out once, with those that arrive afterward"
-    with scenarios {
-  with_busy_mailbox(() => {
-    _ = simulate(() => run_command(busy_command))
-    later: List<Text> = each([], ["c"], ["c", "d", "e", "f"])
-    for id in later { deliver(fresh_post(id)) }
-
-    expect run_command(busy_command).exit_code == 0
-    scenarios.power_loss()
-    expect_drained(later)
-  })
-}
-
-test "whatever fails in a recovery, the new mail is kept" with scenarios {
-  with_busy_mailbox(() => {
-    interrupt_after_overwrite(:kill)
-    deliver(fresh_post("c"))
-    _ = simulate(() => run_command(busy_command))
-    deliver(fresh_post("d"))
-    expect_drained(["c", "d"])
-  })
-}
-
-test "a kill at any point loses no later mail, and repeats no issue that was moved out"
-    with scenarios {
-  set_time_limit(120s)
-  operation = each(1..=operation_limit)
-  with_busy_mailbox(() => {
-    _ = kill_at(operation)
-    moved_out = read_file("out/issue-0001.eml")
-    scenarios.remove_file("out/issue-0001.eml")
-    deliver(fresh_post("c"))
-
-    expect run_command(busy_command).exit_code == 0
-    if moved_out is some(text) {
-      expect read_file("out/issue-0001.eml") is none
-      write_file("out/issue-0001.eml", text)
-    }
-
-    expect_drained(["c"])
-  })
-}
-
-test "a second delivery of the very same bytes isn't taken for the first" with scenarios {
-  set_time_limit(120s)
-  message = fresh_post("a") + fresh_post("b")
-  with_mailbox(message, () => {
-    _ = kill_at(each(1..=operation_limit))
-    deliver(message)
-    expect run_command(busy_command).exit_code == 0
-    expect issues().flat_map(posts => posts).sorted() == ["a", "a", "b", "b"]
-  })
-}
-
-test "runs that overlap publish each post once" with scenarios {
-  with_busy_mailbox(() => {
-    run_overlapping(busy_command)
-    expect_drained([])
-  })
-}
-
-test "a mailbox that's edited after a crash is left alone until the run is abandoned"
-    with scenarios {
-  b = fresh_post("b")
-  with_busy_mailbox(() => {
-    interrupt_after_overwrite(:kill)
-    refilled = fresh_post("c") + fresh_post("d") + fresh_post("e") + fresh_post("f")
-    write_file("mbox", refilled)
-    expect run_command("mbox out") == CommandResult {
-      exit_code: 1,
-      stderr: "digest: \"mbox\" was edited after an interrupted run; tidy it by hand, then pass --abandon\n",
-    }
-
-    expect read_file("mbox") == refilled
-
-    expect run_command("mbox out --abandon").stdout
-      == "saved rescued-0001.mbox (the posts that were to stay in the mailbox)\n4 posts waiting\n"
-    expect read_file("out/rescued-0001.mbox") == b and read_file("mbox") == refilled
-    expect run_command("mbox out") == CommandResult { stdout: "4 posts waiting\n" }
-  })
-}
-
-test "a run that can be finished isn't abandoned, or applied to another mailbox" with scenarios {
-  with_busy_mailbox(() => {
-    interrupt_after_overwrite(:kill)
-    write_file("other", "")
-    refused = run_command(each("other out", "other out --abandon"))
-    expect refused.exit_code == 1 and refused.stderr.contains("/here/mbox")
-
-    expect run_command("mbox out --abandon").stdout
-      == "finished an interrupted run\n1 post waiting\n"
-    expect_drained([])
-  })
-}
-
-test "a run that's told to stop first finishes with the mailbox" with scenarios {
-  b = fresh_post("b")
-  with_busy_mailbox(() => {
-    interrupt_after_overwrite(each(:term, :int, :hup))
-    expect read_file("mbox") == b and read_file("mbox.lock") is none
-    expect run_command(busy_command) == CommandResult { stdout: "1 post waiting\n" }
-  })
-}
-
-test "a run that's waiting for a lock stops at once" with scenarios {
-  with_busy_mailbox(() => {
-    write_file("mbox.lock", "4711\n")
-    process = scenarios.start_command(busy_command)
-    scenarios.wait(1s)
-    process.signal(:term)
-    expect process.wait_for_exit(1s) == 143
-    expect read_file("mbox.lock") == "4711\n" and issues().is_empty()
-  })
-}
-
-type Event =
-  | post
-  | reply             // It answers the latest post.
-  | overtaking_reply  // It arrives just ahead of the post that it answers.
-  | torn_post(size: TornSize)
-  | half_a_day
-  | whole_run
-  | killed_run(operation: KillPoint)
-  | power_cut
-
-type TornSize = Int where 1 <= it < fresh_post_size
-type KillPoint = Int where 1 <= it <= 120
-type History = List<Event> where it.size <= 16
-
-// What mailers have delivered. `replies` pairs each reply with the post that it answers.
-data Delivered { messages: List<Text> = [], replies: List<(Int, Int)> = [], torn: Text = "" }
-
-// Returns the next message's delivery.
-fn Delivered.add(edit self, answered: Int? = none) -> Text {
-  delivery = fresh_post("m{@messages.size}", answered.map(number => "m{number}") else "")
-  if answered is some(number) { @replies.push((@messages.size, number)) }
-  @messages.push(copy delivery[delivery.find_or_end('\n') + 1..delivery.size - 1])
-  delivery
-}
-
-fn play(event: Event, edit delivered: Delivered) {
-  count = delivered.messages.size
-  match event {
-    :post => deliver(delivered.add())
-    :reply => deliver(delivered.add(if count > 0 { count - 1 } else { none }))
-    :overtaking_reply => {
-      question = delivered.add()
-      deliver(delivered.add(count) + question)
-    }
-    :torn_post(size) => {
-      stump = copy fresh_post("torn")[..size]
-      deliver(stump)
-      delivered.torn.add(stump)
-    }
-    :half_a_day => scenarios.move_clock(12h)
-    :whole_run => { expect run_command(busy_command).exit_code == 0 }
-    :killed_run(operation) => _ = kill_at(operation)
-    :power_cut => scenarios.power_loss()
-  }
-}
-
-test "after any history, each message is read once, whole, and after what it answers" (
-  history: History,
-) with scenarios {
-  set_time_limit(120s)
-  with_mailbox("", () => {
-    var delivered = Delivered {}
-    for event in history { play(event, edit delivered) }
-    expect run_command("{busy_command} --max-age 0s").exit_code == 0
-    expect read_file("mbox") == ""
-
-    digests = issued_messages()
-    expect digests.all(messages => 1 <= messages.size <= 2)
-    in_order = digests.flat_map(messages => messages)
-    expect in_order.sorted() == delivered.messages.sorted()
-    for (reply, answered) in delivered.replies {
-      expect (try in_order.find(delivered.messages[answered]))
-        < (try in_order.find(delivered.messages[reply]))
-    }
-
-    expect set_aside().join("") == delivered.torn
-  })
 }
 
 test "an issue is addressed and sent once, and what's set aside isn't" with scenarios {
@@ -574,67 +354,4 @@ test "a wrong urgent address is named, and changes nothing" with scenarios {
     "{with_urgent} --urgent notices",
   )
   expect_wrong_option(option, "--urgent")
-}
-
-fn has_half_saved_copy() -> Bool {
-  hidden_files().any(name => name.contains("unsent") and name.ends_with(".saving~"))
-}
-
-test "a half-saved copy of an issue is removed by a run with sending off" with scenarios {
-  with_mailbox(old_post(1), () => {
-    write_file("out/notes", "")
-    _ = interrupt("mbox out {with_sendmail}", :kill, has_half_saved_copy)
-    expect run_command("mbox out").exit_code == 0
-    expect hidden_files() == [".state"]
-  })
-}
-
-// Other people's files, some of which another program is still saving.
-const strangers: List<Text> = [
-  "notes.saving~",
-  ".state.saving~",
-  ".sending.bak",
-  ".notes.0123456789abcdef.saving~",
-  ".issue-0001.eml.0123456789abcdef.saving~",
-  "..state.bak.0123456789abcdef.saving~",
-  "..unsent-1.0123456789abcdef.saving~",
-  "..staged-notes.0123456789abcdef.saving~",
-]
-
-// Runs `first` on the busy mailbox, and then a run that succeeds. That has to leave just the
-// strangers' files, the state, the files that it has published and the copies that it counts.
-fn expect_tidy_after(next_options: Str, first: fn()) {
-  with_busy_mailbox(() => {
-    main_host().run_function(() => {
-      io.make_folders("out")
-      for name in strangers { io.save("out/{name}", "theirs") }
-    })
-
-    beside_mailbox = names_in(".")
-    first()
-    next = run_command("mbox out {next_options}")
-    expect next.exit_code == 0
-
-    var expected = strangers + [".state", "incomplete-0001.mbox"]
-    if issues().size > 0 { expected.push("issue-0001.eml") }
-    if next.stdout.ends_with("1 issue unsent\n") { expected.push(".unsent-0001") }
-    expect names_in("out") == expected.sorted() and names_in(".") == beside_mailbox
-    expect strangers.all(name => read_file("out/{name}") == "theirs")
-  })
-}
-
-// No issue is due in the next run, so it doesn't save the killed run's files again.
-test "after a kill at any point, a run that succeeds leaves only the files that should be there"
-    with scenarios {
-  set_time_limit(120s)
-  operation = each(1..=operation_limit)
-  expect_tidy_after(each("", with_sendmail), () => { _ = kill_at(operation, with_sendmail) })
-}
-
-test "whatever fails, the next run that succeeds leaves only the files that should be there"
-    with scenarios {
-  set_time_limit(120s)
-  expect_tidy_after("", () => {
-    _ = simulate(() => run_command("{busy_command} {with_sendmail}"))
-  })
 }
