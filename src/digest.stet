@@ -53,9 +53,9 @@ pub fn run(
   }
 
   // A removal is begun, advanced or given up only by these, and no file is changed in another way.
-  claim never uses Archive.commit except [begin, finish, abandon]
-  claim never uses Archive.stage except [begin, abandon]
-  claim never uses take_step except [finish]
+  claim never uses Archive.commit except [commit_due, publish_and_remove, abandon]
+  claim never uses Archive.stage except [commit_due, abandon]
+  claim never uses take_step except [publish_and_remove]
   claim never uses Mailbox.overwrite except [take_step]
   claim never uses Mailbox.cut_to except [take_step]
   claim never uses files except [
@@ -94,12 +94,12 @@ pub fn run(
   // A run that succeeds has cleared up after any that was killed, with sending on or off.
   claim if succeeds { Archive.remove_leftovers returned _ }
 
-  // A run that succeeds has looked at the mailbox, and finished what it began.
+  // A run that succeeds has looked at the mailbox, and carried out what it committed.
   claim if succeeds {
-    begin returned _ and after begin returned _ { finish returned _ }
+    commit_due returned _ and after commit_due returned _ { publish_and_remove returned _ }
   }
 
-  name = io.real_path(location.path)
+  real_path = io.real_path(location.path)
 
   // Opening the folder may change it, and another run may send the issue while this one waits.
   has_skips = not rules.skips.is_empty()
@@ -110,7 +110,7 @@ pub fn run(
   var archive = Archive.open(folder, wait)
   if has_skips { sending.check_skips(rules.skips, archive.unsent()) }
 
-  drain_and_send(location, name, rules, wait, edit archive, edit report) catch e {
+  drain_and_send(location, real_path, rules, wait, edit archive, edit report) catch e {
     report.unsent = archive.unsent().size catch _ { 0 }  // The first failure is the one to report.
     fail e
   }
@@ -120,7 +120,7 @@ pub fn run(
 
 fn drain_and_send(
   location: mailbox.Location,
-  name: Str,
+  real_path: Str,
   rules: Rules,
   wait: Duration,
   edit archive: Archive,
@@ -130,9 +130,9 @@ fn drain_and_send(
 
   archive.remove_leftovers()
   mailbox.with_locks(location, wait, locked => {
-    recover(locked, name, rules, edit archive, edit report)
-    waiting = begin(locked, name, rules, edit archive, edit report)
-    finish(locked, name, edit archive, edit report)
+    recover(locked, real_path, rules, edit archive, edit report)
+    waiting = commit_due(locked, real_path, rules, edit archive, edit report)
+    publish_and_remove(locked, real_path, edit archive, edit report)
     report.waiting = waiting
   })
 
@@ -140,12 +140,18 @@ fn drain_and_send(
   if rules.mailer is some(mailer) { sending.send(archive, mailer, edit report.sent) }
 }
 
-fn recover(locked: Mailbox, name: Str, rules: Rules, edit archive: Archive, edit report: Report) {
+fn recover(
+  locked: Mailbox,
+  real_path: Str,
+  rules: Rules,
+  edit archive: Archive,
+  edit report: Report,
+) {
   proved require archive.staged.size == 0
   claim if succeeds { archive.is_idle() }
 
   was_interrupted = archive.pending() is not none
-  finish(locked, name, edit archive, edit report) catch Refusal(refusal) {
+  publish_and_remove(locked, real_path, edit archive, edit report) catch Refusal(refusal) {
     if not (rules.may_abandon and refusal is :changed_by_another) { fail refusal }
     return abandon(edit archive, edit report)
   }
@@ -165,9 +171,9 @@ fn abandon(edit archive: Archive, edit report: Report) {
 
 // Commits the issues that are due and the deliveries that aren't posts, along with their removal
 // from the mailbox. Returns the number of posts that go on waiting.
-fn begin(
+fn commit_due(
   locked: Mailbox,
-  name: Str,
+  real_path: Str,
   rules: Rules,
   edit archive: Archive,
   edit report: Report,
@@ -199,7 +205,7 @@ fn begin(
       and last Clock.now returned now
       and are_files_for(committing.staged, all_but_posts(found), planned.issues, rules, now)
       and pending is some(saved)
-      and saved.mailbox == name
+      and saved.mailbox == real_path
       and saved.removal.old_size == contents.size
       and saved.removal.stage == :overwriting(contents)
       and is_mailbox_of(saved.removal.kept, planned.waiting)
@@ -250,7 +256,7 @@ fn begin(
     // Recovery counts on finding these contents again, even if a mailer didn't sync them.
     locked.sync()
     archive.commit(Pending {
-      mailbox: name,
+      mailbox: real_path,
       removal: Removal(contents, mailbox_of(planned.waiting)),
     })
   }
@@ -323,27 +329,27 @@ fn mailbox_of(entries: [Entry]) -> List<u8> {
 }
 
 // Publishes what's committed, and takes it out of the mailbox. Recovery is just this, done again.
-fn finish(locked: Mailbox, name: Str, edit archive: Archive, edit report: Report) {
+fn publish_and_remove(locked: Mailbox, real_path: Str, edit archive: Archive, edit report: Report) {
   // Nothing leaves the mailbox until the files that hold it have been published.
   claim before take_step(_, _) { Archive.publish returned _ }
 
   // Each step is one of the saved removal, on its own mailbox, and what's saved next is its result.
   claim before take_step(_, removal) {
-    last Archive.pending returned some(saved) and saved == Pending { mailbox: name, removal }
+    last Archive.pending returned some(saved) and saved == Pending { mailbox: real_path, removal }
   }
 
   claim before Archive.commit(_, pending) {
     last take_step returned remaining
-      and pending == remaining.map(removal => Pending { mailbox: name, removal })
+      and pending == remaining.map(removal => Pending { mailbox: real_path, removal })
   }
 
   claim if succeeds and old archive.staged.size == 0 { archive.is_idle() }
 
   archive.publish(item => report.published.push(item))
   while archive.pending() is some(pending) {
-    if pending.mailbox != name { fail Refusal.other_mailbox_pending(pending.mailbox) }
+    if pending.mailbox != real_path { fail Refusal.other_mailbox_pending(pending.mailbox) }
     remaining = take_step(locked, pending.removal)
-    archive.commit(remaining.map(removal => Pending { mailbox: name, removal }))
+    archive.commit(remaining.map(removal => Pending { mailbox: real_path, removal }))
   }
 }
 
