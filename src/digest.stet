@@ -7,37 +7,13 @@ import ./deliveries { Delivery }
 import ./issue
 import ./mailbox { Mailbox }
 import ./mailer { Mailer }
-import ./plan
 import ./post { Post }
 import ./removal { Removal, is_image }
+import ./report { Refusal, Report }
+import ./rules { Rules }
 import ./sending
 import ./separator
 import ./urgent { Queue }
-
-// `may_abandon` lets the run give up an earlier removal that can't be finished. Sending is on
-// if there's a `mailer`, and `skips` are the numbers of the issues to give up sending.
-pub data Rules {
-  title: Text,
-  policy: plan.Policy,
-  urgent_addresses: List<Text>,
-  local_zone: zone.Zone,
-  may_abandon: Bool,
-  mailer: Mailer?,
-  skips: List<Int>,
-}
-
-// What a run has done. It's filled in as the run goes, so that it's still true after a failure.
-pub data Report {
-  published: List<archive.Item> = [],
-  details: Map<archive.Item, Text> = Map(),
-  has_recovered: Bool = false,
-  waiting: Size? = none,
-  skipped: List<archive.Item> = [],
-  sent: List<archive.Item> = [],
-  unsent: Size = 0,
-}
-
-pub type Refusal = not_a_mailbox | changed_by_another | other_mailbox_pending(Text)
 
 pub fn run(
   location: mailbox.Location,

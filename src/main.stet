@@ -12,6 +12,8 @@ import ./digest
 import ./mailbox
 import ./mailer { Address, Mailer }
 import ./plan
+import ./report { Refusal, Report }
+import ./rules { Rules }
 import ./sending
 
 // Mail programs know this code as EX_TEMPFAIL, which means "try again later".
@@ -71,7 +73,7 @@ fn run(options: Options) -> u8 {
   mailer = options.chosen_mailer() catch e { return cli.report(e) }
   local_zone = zone.local(system.time_zone()) catch e { return io.report(2, "digest: {e}") }
   policy = plan.Policy { max_size, max_age: options.max_age }
-  rules = digest.Rules {
+  rules = Rules {
     title: options.title,
     policy,
     urgent_addresses: options.urgent,
@@ -85,14 +87,14 @@ fn run(options: Options) -> u8 {
   location = mailbox.Location { path, uses_dot_locks: not options.no_dot_lock }
 
   // Nothing is printed while the mailbox is locked, since a slow reader would hold up the mail.
-  var report = digest.Report {}
+  var report = Report {}
   digest.run(location, options.folder.path(), rules, options.wait, edit report) catch e {
     print(report)
     return match e {
       io.Error(error) =>
         io.report(if error.reason is :busy { try_again_exit_code } else { 1 }, "digest: {error}")
       archive.DamagedState(damaged) => io.report(1, "digest: {damaged.path} is damaged")
-      digest.Refusal(refusal) => io.report(1, "digest: {explain(refusal, path)}")
+      Refusal(refusal) => io.report(1, "digest: {explain(refusal, path)}")
       sending.NotUnsent { number } =>
         io.report(1, "digest: can't skip issue {number}, which isn't unsent")
       sending.NotTaken { issue, program, cause } =>
@@ -134,7 +136,7 @@ fn parse_size(text: Str) -> plan.ByteCount? {
   plan.ByteCount.of(try settings.SizeBase.binary.parse_size(text))
 }
 
-fn explain(refusal: digest.Refusal, path: Path) -> LogLine {
+fn explain(refusal: Refusal, path: Path) -> LogLine {
   match refusal {
     :not_a_mailbox => "{path} isn't a mailbox"
     :changed_by_another =>
@@ -144,7 +146,7 @@ fn explain(refusal: digest.Refusal, path: Path) -> LogLine {
   }
 }
 
-fn print(report: digest.Report) {
+fn print(report: Report) {
   if report.has_recovered { Console.print("finished an interrupted run") }
   for item in report.published {
     action = match item.kind {
