@@ -2,6 +2,7 @@
 import extra/mime
 import ./message_ids
 import ./separator
+import ./stumps
 
 const line_endings = ascii_set("\r\n")
 
@@ -84,7 +85,7 @@ fn add(edit deliveries: List<Delivery>, bytes: [u8]) {
 
   var end = bytes.size
   while end > 0 and without_closing_line(bytes[..end]) is none { end -= 1 }
-  if separator.could_begin(bytes[end..]) and kind_of(bytes[..end]).is_complete() {
+  if stumps.could_begin(bytes[end..]) and kind_of(bytes[..end]).is_complete() {
     deliveries.push(Delivery { bytes: bytes[..end], kind: kind_of(bytes[..end]) })
     deliveries.push(Delivery { bytes: bytes[end..], kind: :incomplete(:no_separator) })
   } else {

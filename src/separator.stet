@@ -2,7 +2,7 @@
 // "From ann@example.org Tue Jan  5 21:30:00 2027".
 import zone
 
-const marker = "From "
+pub const marker = "From "
 const weekdays: List<Text> = ["Mon", "Tue", "Wed", "Thu", "Fri", "Sat", "Sun"]
 
 const months: List<Text> = [
@@ -56,30 +56,6 @@ pub fn arrival(line: [u8], local: zone.Zone) -> Moment? {
   match parsed.moment_in(local) {
     :unique(moment) | :ambiguous(moment, _) | :skipped(moment, _) => moment
   }
-}
-
-// Returns whether `bytes` begin as a delivery does that was cut off in its separator. That includes
-// several such deliveries in a row, and the zeros that a power cut can leave in place of one.
-pub fn could_begin(bytes: [u8]) -> Bool {
-  var rest = bytes.trim_end()
-  while rest.first() == 'F' {
-    if rest.starts_with(marker) or marker.bytes.starts_with(rest) { return true }
-    rest = rest.strip_prefix("From")
-      else rest.strip_prefix("Fro")
-      else rest.strip_prefix("Fr")
-      else rest[1..]
-  }
-
-  rest.first() == 0
-}
-
-// Returns whether all of `bytes` could be such stumps, and not just their start.
-pub fn are_stumps(bytes: [u8]) -> Bool {
-  text = bytes.filter(byte => byte != 0)
-  whole_lines = text[..text.find_last('\n') else 0]
-  (text.trim().is_empty() or could_begin(text.trim())) and whole_lines.split('\n').all(line => {
-    line.trim().is_empty() or could_begin(line) or line.contains(marker)
-  })
 }
 
 // Returns whether `bytes` begin with a From line that has been quoted, any number of times.

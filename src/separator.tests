@@ -43,11 +43,6 @@ test "the time of arrival is local, unless it names a zone" {
   expect arrival(each("From a", "From a Tue Feb 30 21:30:00 2027"), berlin) is none
 }
 
-test "the start of a separator is told from other text" {
-  expect could_begin(each("F", "From", "Fr\n", "From ann@exa", "FrFroFrom a", "\0\0"))
-  expect not could_begin(each("", "Friday", "From: ann", "Saturn"))
-}
-
 // The pieces of an address's local part (RFC 5321), which its sender chooses.
 table SenderPiece | text: Str {
   word            | "ann"

@@ -11,7 +11,7 @@ import ./post { Post }
 import ./removal { Removal }
 import ./report { Refusal, Report }
 import ./rules { Rules }
-import ./separator
+import ./stumps
 import ./urgent { Queue }
 
 // Commits the issues that are due and the deliveries that aren't posts, along with their removal
@@ -84,7 +84,7 @@ pub fn commit_due(
   // Naming the wrong file would otherwise empty it.
   if found is [only]
       and only.kind is :incomplete(:no_separator)
-      and not separator.are_stumps(only.bytes) {
+      and not stumps.could_fill(only.bytes) {
     fail Refusal.not_a_mailbox
   }
 
