@@ -5,6 +5,7 @@ import sha256
 import zone
 import ./conversations { Entry }
 import ./deliveries
+import ./separator
 
 // These keep the lines within the lengths that mail allows (RFC 5322 and RFC 2047).
 const max_listed_bytes = 300
@@ -107,9 +108,7 @@ fn add_unquoted(edit out: List<u8>, message: [u8]) {
     invariant out + unquoted(rest) == old out + unquoted(message)
 
     end = min(rest.find_or_end('\n') + 1, rest.size)
-    quotes = rest.skip(0, ">")
-    is_quoted = quotes > 0 and rest[quotes..].starts_with("From ")
-    out.extend(if is_quoted { rest[1..end] } else { rest[..end] })
+    out.extend(if separator.begins_quoted(rest) { rest[1..end] } else { rest[..end] })
     rest = rest[end..]
   }
 }
