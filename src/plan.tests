@@ -1,17 +1,10 @@
-import ./samples { Sketch, conversations_of, posts_of, reachable, sample_now }
-
-const policy = Policy { max_size: 100, max_age: 24h }
-
-// The positions of the posts in each issue, and of those that wait.
-data Outcome { issues: List<List<Int>> = [], waiting: List<Int> = [] }
+import ./outcomes { Outcome, outcome_of, policy }
+import ./samples { Sketch, posts_of, reachable, sample_now }
 
 fn outcome(sketches: [Sketch], chosen: Policy = policy) -> Outcome {
   entries = conversations.arrange(posts_of(sketches))
-  plan = make(entries, chosen, sample_now())
-  Outcome { issues: plan.issues.map(issue => positions(issue)), waiting: positions(plan.waiting) }
+  outcome_of(make(entries, chosen, sample_now()))
 }
-
-fn positions(entries: [Entry]) -> List<Int> { entries.map(entry => Int(entry.post.position)) }
 
 test "a little recent mail waits" {
   expect outcome([]) == Outcome {}
@@ -63,14 +56,8 @@ test "a post or a circle that's too large gets an issue of its own" {
 
 test "any plan keeps the rules" (sketches: List<Sketch>) {
   planned = outcome(sketches)
-  batches = planned.issues + [planned.waiting]
-  expect batches.flat_map(batch => batch).sorted() == List.filled_by(sketches.size, at => Int(at))
-
-  for members in conversations_of(sketches) {
-    if members.sum(at => sketches[at].size) <= policy.max_size {
-      expect batches.any(batch => members.all(at => batch.has(at)))
-    }
-  }
+  planned.expect_each_post_once(sketches)
+  planned.expect_fitting_conversations_whole(sketches, policy.max_size)
 
   ancestors = reachable(sketches, (reply, other) => reply.replies_to(other))
   for issue in planned.issues {

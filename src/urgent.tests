@@ -1,9 +1,5 @@
+import ./outcomes { Outcome, outcome_of, policy, positions }
 import ./samples { Id, Sketch, conversations_of, posts_of, reachable, sample_now, urgent_address }
-
-const policy = Policy { max_size: 100, max_age: 24h }
-
-// The positions of the posts in each issue, and of those that wait.
-data Outcome { issues: List<List<Int>> = [], waiting: List<Int> = [] }
 
 fn outcome(sketches: [Sketch], chosen: Policy = policy) -> Outcome {
   queue = divide(posts_of(sketches), [urgent_address], chosen.max_size)
@@ -15,15 +11,6 @@ fn usual_outcome(posts: [Post], chosen: Policy) -> Outcome {
   entries = conversations.arrange(posts)
   outcome_of(plan.make(entries, chosen, sample_now()))
 }
-
-fn outcome_of(planned: Plan) -> Outcome {
-  Outcome {
-    issues: planned.issues.map(issue => positions(issue)),
-    waiting: positions(planned.waiting),
-  }
-}
-
-fn positions(entries: [Entry]) -> List<Int> { entries.map(entry => Int(entry.post.position)) }
 
 const notice = Sketch { id: :f, is_urgent: true }
 
@@ -94,18 +81,13 @@ test "urgency never leaves a notice waiting, puts a reply early or splits what f
 ) {
   planned = outcome(sketches, Policy { ..policy, max_size })
   expect not planned.waiting.any(at => sketches[at].is_urgent)
+  planned.expect_each_post_once(sketches)
+  planned.expect_fitting_conversations_whole(sketches, max_size)
 
-  batches = planned.issues + [planned.waiting]
-  expect batches.flat_map(batch => batch).sorted() == List.filled_by(sketches.size, at => Int(at))
+  batches = planned.batches()
   for index, batch in batches {
     for later in batches[index + 1..] {
       expect not batch.any(at => later.any(other => sketches[at].replies_to(sketches[other])))
-    }
-  }
-
-  for members in conversations_of(sketches) {
-    if members.sum(at => sketches[at].size) <= max_size {
-      expect batches.any(batch => members.all(at => batch.has(at)))
     }
   }
 }
