@@ -27,14 +27,7 @@ pub fn number(posts: [Post], tie: Tie) -> List<Size> {
 
   edges = link(posts, tie)
   var numbers = components.number(edges)
-  prove every one in 0..posts.size {
-    every other in 0..posts.size {
-      if components.reaches(edges, one, other) { is_chained(posts, tie, posts[one], posts[other]) }
-    }
-  } by {
-    paths_are_chains(posts, tie, edges, one, other)
-  }
-
+  proof paths_are_chains(posts, tie, edges)
   numbers.truncate(posts.size)
   numbers
 }
@@ -58,16 +51,7 @@ pub fn with_answered(posts: [Post], starts: [Size]) -> List<Bool> {
 
   edges = link(posts, :answer)
   var is_reached = components.reached_from(edges, starts)
-  prove every one in 0..posts.size {
-    every other in 0..posts.size {
-      if components.reaches(edges, one, other) {
-        is_chained(posts, :answer, posts[one], posts[other])
-      }
-    }
-  } by {
-    paths_are_chains(posts, :answer, edges, one, other)
-  }
-
+  proof paths_are_chains(posts, :answer, edges)
   is_reached.truncate(posts.size)
   is_reached
 }
@@ -237,7 +221,19 @@ spec fn has_just_the_ties(posts: [Post], tie: Tie, edges: [List<Size>]) -> Bool 
   }
 }
 
-proof fn paths_are_chains(posts: [Post], tie: Tie, edges: [List<Size>], start: Int, end: Int) {
+// Wherever the graph leads from one post to another, so does a chain of ties.
+proof fn paths_are_chains(posts: [Post], tie: Tie, edges: [List<Size>]) {
+  require has_just_the_ties(posts, tie, edges), edges.size <= 1 << 48
+  claim every one in 0..posts.size {
+    every other in 0..posts.size {
+      if components.reaches(edges, one, other) { is_chained(posts, tie, posts[one], posts[other]) }
+    }
+  } by {
+    path_is_chain(posts, tie, edges, one, other)
+  }
+}
+
+proof fn path_is_chain(posts: [Post], tie: Tie, edges: [List<Size>], start: Int, end: Int) {
   require has_just_the_ties(posts, tie, edges), 0 <= start < posts.size, 0 <= end < posts.size
   require edges.size <= 1 << 48, components.reaches(edges, start, end)
   claim is_chained(posts, tie, posts[start], posts[end])
