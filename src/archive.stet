@@ -1,8 +1,8 @@
-// The folder that issues and incomplete deliveries are published in.
+// The folder that has the issues, and the mail that was set aside or rescued.
 //
 // A file is first staged under a hidden name. Saving the state commits every staged file at once,
-// and each is then renamed into view. So a file appears just once, even if a sender takes it away
-// between a crash and the recovery.
+// and each is then renamed into view. So a file appears just once, even if someone moves it out of
+// the folder between a crash and the recovery.
 //
 // An issue that's to be sent is staged with a hidden copy, which the same save commits. The issue
 // is unsent for just as long as that copy is there, whatever becomes of the published file.
@@ -12,10 +12,38 @@ import io
 import tasks
 import ./removal { Removal }
 
+// All the hidden files that a run keeps in the folder. `is_leftover` has the name that one goes by
+// while it's being saved.
+type Hidden =
+  | state                     // .state has the numbers that are committed, and any pending removal.
+  | staged(Item)              // .staged-issue-0043.eml is that file before it's published.
+  | unsent_copy(number: Int)  // .unsent-0043 is the copy of an issue that's to be sent.
+  | message                   // .sending is the mailer's input.
+
+const state_name = ".state"
 const staged_prefix = ".staged-"
 const copy_prefix = ".unsent-"
 const message_name = ".sending"
-const state_name = ".state"
+
+// A copy's name has no extension, so that it isn't swept up with the published files.
+fn Hidden.file_name(self) -> Text {
+  match self {
+    :state => state_name
+    :staged(item) => "{staged_prefix}{item.name()}"
+    :unsent_copy(number) => "{copy_prefix}{number.zero_pad(4)}"
+    :message => message_name
+  }
+}
+
+// Returns the hidden file that has exactly this name, if any does.
+fn Hidden.parse(name: Str) -> Hidden? {
+  if name == state_name { return :state }
+  if name == message_name { return :message }
+  if name.strip_prefix(staged_prefix) is some(rest) { return :staged(try Item.parse(rest)) }
+
+  found = Hidden.unsent_copy(try (try name.strip_prefix(copy_prefix)).parse_digits(10))
+  if found.file_name() == name { found } else { none }
+}
 
 // A kind's name begins its files' names. `incomplete` is for all that's set aside, which includes
 // an issue that came back whole.
@@ -112,11 +140,11 @@ pub fn Archive.open(folder: Path, wait: Duration) -> Archive {
 pub fn Archive.remove_leftovers(self) {
   claim never uses files except [files.read, io.remove]
   claim before io.remove(removed, _) {
-    last is_leftover(name) returned true and removed == @path_of(name)
+    last is_leftover(name) returned true and removed == path_of(@folder, name)
   }
 
   for name in io.list_names(@folder) {
-    if is_leftover(name) { io.remove(@path_of(name)) }
+    if is_leftover(name) { io.remove(path_of(@folder, name)) }
   }
 }
 
@@ -128,7 +156,10 @@ fn is_leftover(name: Str) -> Bool {
   if name == message_name { return true }
   if not (name.starts_with("..") and file_trees.is_unfinished(name)) { return false }
   target = name[1..].trim_suffix(".saving~").cut_last('.').0
-  target == state_name or staged_item(target) is not none or copy_number(target) is not none
+  match Hidden.parse(target) {
+    some(:state | :staged(_) | :unsent_copy(_)) => true
+    some(:message) | none => false  // The message is written under its own name.
+  }
 }
 
 pub fn Archive.pending(self) -> read Pending? { @state.pending }
@@ -156,7 +187,7 @@ pub fn Archive.stage(edit self, kind: Kind, contents: [u8], id_line: Text? = non
   // The file has been saved, durably and byte for byte.
   claim if succeeds {
     any io.save(path, saved, is_durable) returned _ {
-      path == @staged_path(result) and saved == contents and is_durable
+      path == hidden_path(@folder, :staged(result)) and saved == contents and is_durable
     }
   }
 
@@ -164,7 +195,9 @@ pub fn Archive.stage(edit self, kind: Kind, contents: [u8], id_line: Text? = non
   claim if id_line is some(line) {
     if succeeds {
       any io.save(path, saved, is_durable) returned _ {
-        path == copy_path(@folder, result.number) and saved == line.bytes + contents and is_durable
+        path == hidden_path(@folder, :unsent_copy(result.number))
+          and saved == line.bytes + contents
+          and is_durable
       }
     }
   } else {
@@ -172,9 +205,9 @@ pub fn Archive.stage(edit self, kind: Kind, contents: [u8], id_line: Text? = non
   }
 
   item = Item { kind, number: @next_number(kind) }
-  io.save(@staged_path(item), contents)
+  io.save(hidden_path(@folder, :staged(item)), contents)
   if id_line is some(line) {
-    io.save(copy_path(@folder, item.number), concat([line, contents]))
+    io.save(hidden_path(@folder, :unsent_copy(item.number)), concat([line, contents]))
   }
 
   @used.include(item)
@@ -203,7 +236,8 @@ pub fn Archive.publish(self, on_published: fn(Item)) {
   claim never uses files except [files.read, io.remove, io.rename_new]
   claim before io.rename_new(from, to, is_durable) {
     is_durable
-      and last Archive.staged_path(_, item) returned path
+      and last hidden_path(@folder, file) returned path
+      and file is :staged(item)
       and path == from
       and to == @published_path(item)
       and @is_committed(item)
@@ -211,25 +245,23 @@ pub fn Archive.publish(self, on_published: fn(Item)) {
 
   // A committed one is never discarded, unless it's a second name for the published file.
   claim before io.remove(removed, _) {
-    (last copy_path(_, number) returned path
-        and path == removed
-        and number > @state.committed.issue)
-      or (last Archive.staged_path(_, item) returned path
-        and path == removed
-        and (not @is_committed(item)
-          or last io.is_same_file(removed, @published_path(item)) returned true))
+    last hidden_path(@folder, file) returned path and path == removed and match file {
+      :unsent_copy(number) => number > @state.committed.issue
+      :staged(item) => not @is_committed(item)
+        or last io.is_same_file(removed, @published_path(item)) returned true
+      :state | :message => false
+    }
   }
 
   names = io.list_names(@folder)
 
   // The next issue takes such a copy's number, and may not be one to send.
   for number in copies_among(names) {
-    if number > @state.committed.issue { io.remove(copy_path(@folder, number)) }
+    if number > @state.committed.issue { io.remove(hidden_path(@folder, :unsent_copy(number))) }
   }
 
-  staged = names.filter_map(name => staged_item(name))
-  for item in staged.sorted_by(item => item.number) {
-    from = @staged_path(item)
+  for item in staged_among(names).sorted_by(item => item.number) {
+    from = hidden_path(@folder, :staged(item))
     to = @published_path(item)
 
     // On NFS, a crash during the rename can leave both names.
@@ -275,27 +307,27 @@ pub fn Archive.write_message(self, number: Int, header: Str) -> Path {
   claim io.create_new.calls.size <= 1, io.File.add.calls.size <= 1
   claim if succeeds {
     last io.read(from, _) returned issue
-      and from == copy_path(@folder, number)
+      and from == hidden_path(@folder, :unsent_copy(number))
       and io.create_new(result, _) returned _
       and (any io.File.add(_, written) returned _ { written == header.bytes + issue })
       and after io.File.add returned _ { io.File.sync returned _ }
   }
 
-  message = concat([header, io.read(copy_path(@folder, number))])
+  message = concat([header, io.read(hidden_path(@folder, :unsent_copy(number)))])
 
   // A killed run's mailer may still be reading the last one, so that's never written over.
   @remove_message()
-  file = io.create_new(@message_path(), replacing: none)
+  file = io.create_new(hidden_path(@folder, :message), replacing: none)
   file.add(message)
   file.sync()
-  @message_path()
+  hidden_path(@folder, :message)
 }
 
 pub fn Archive.remove_message(self) {
   claim never uses files except [io.remove]
-  claim before io.remove(removed, _) { removed == @message_path() }
+  claim before io.remove(removed, _) { removed == hidden_path(@folder, :message) }
 
-  io.remove(@message_path())
+  io.remove(hidden_path(@folder, :message))
 }
 
 // Records that an issue has been sent or skipped, which takes no room on the disk. The message goes
@@ -304,55 +336,53 @@ pub fn Archive.settle(self, number: Int) {
   // It removes this issue's copy for good, and no other file but the message.
   claim never uses files except [io.remove]
   claim before io.remove(removed, _) {
-    removed == @message_path() or removed == copy_path(@folder, number)
+    removed == hidden_path(@folder, :message)
+      or removed == hidden_path(@folder, :unsent_copy(number))
   }
 
   claim if succeeds {
-    io.remove(@message_path(), true) returned _
-      and io.remove(copy_path(@folder, number), true) returned _
+    io.remove(hidden_path(@folder, :message), true) returned _
+      and io.remove(hidden_path(@folder, :unsent_copy(number)), true) returned _
   }
 
   @remove_message()
-  io.remove(copy_path(@folder, number))
+  io.remove(hidden_path(@folder, :unsent_copy(number)))
 }
 
-fn Archive.message_path(self) -> Path { @path_of(message_name) }
-
-// A copy's name has no extension, so that it isn't swept up with the published files.
-fn copy_name(number: Int) -> Text { "{copy_prefix}{number.zero_pad(4)}" }
-
-fn copy_path(folder: Path, number: Int) -> Path { "{folder}/{copy_name(number)}" }
-
-fn copy_number(name: Str) -> Int? {
-  number = try (try name.strip_prefix(copy_prefix)).parse_digits(10)
-  if copy_name(number) == name { number } else { none }
+fn copies_among(names: [Text]) -> List<Int> {
+  names.filter_map(name => {
+    some(:unsent_copy(number)) = Hidden.parse(name) else return none
+    number
+  })
 }
 
-fn copies_among(names: [Text]) -> List<Int> { names.filter_map(name => copy_number(name)) }
+fn staged_among(names: [Text]) -> List<Item> {
+  names.filter_map(name => {
+    some(:staged(item)) = Hidden.parse(name) else return none
+    item
+  })
+}
 
-fn staged_item(name: Str) -> Item? { Item.parse(try name.strip_prefix(staged_prefix)) }
+fn path_of(folder: Path, name: Str) -> Path { "{folder}/{name}" }
 
-fn Archive.path_of(self, name: Str) -> Path { "{@folder}/{name}" }
+fn hidden_path(folder: Path, file: Hidden) -> Path { path_of(folder, file.file_name()) }
 
-fn Archive.staged_path(self, item: Item) -> Path { "{@folder}/{staged_prefix}{item.name()}" }
-
-fn Archive.published_path(self, item: Item) -> Path { "{@folder}/{item.name()}" }
-
-fn state_path(folder: Path) -> Path { "{folder}/{state_name}" }
+fn Archive.published_path(self, item: Item) -> Path { path_of(@folder, item.name()) }
 
 fn load(folder: Path) -> State {
-  saved = io.read(state_path(folder)) catch io.Error { reason: :missing, .. } { return State {} }
-  bytes.try_decode<State>(saved) else fail DamagedState { path: state_path(folder).display() }
+  path = hidden_path(folder, :state)
+  saved = io.read(path) catch io.Error { reason: :missing, .. } { return State {} }
+  bytes.try_decode<State>(saved) else fail DamagedState { path: path.display() }
 }
 
 fn save(folder: Path, state: State) {
   claim if succeeds {
     any io.save(path, saved, is_durable) returned _ {
-      path == state_path(folder) and saved == bytes.encode(state) and is_durable
+      path == hidden_path(folder, :state) and saved == bytes.encode(state) and is_durable
     }
   }
 
-  io.save(state_path(folder), bytes.encode(state))
+  io.save(hidden_path(folder, :state), bytes.encode(state))
 }
 
 pub spec fn Archive.last_number(self, kind: Kind) -> Int { @used.of(kind) }

@@ -120,8 +120,18 @@ test "a half-saved file of any kind and number is a leftover, and the finished o
   kind: Kind,
   number: Size,
 ) {
-  name = each(".state", ".staged-{Item { kind, number }.name()}", copy_name(number))
+  name = each(".state", ".staged-{Item { kind, number }.name()}", ".unsent-{number.zero_pad(4)}")
 
   // A save takes another tag if its usual name is in use.
   expect is_leftover(".{name}.0123456789abcdef{each("", "-2")}.saving~") and not is_leftover(name)
+}
+
+test "the hidden files have the names that earlier releases gave them" {
+  (file, name) = each(
+    (Hidden.state, ".state"),
+    (Hidden.staged(Item { kind: :issue, number: 43 }), ".staged-issue-0043.eml"),
+    (Hidden.unsent_copy(43), ".unsent-0043"),
+    (Hidden.message, ".sending"),
+  )
+  expect file.file_name() == name and Hidden.parse(name) == file
 }
