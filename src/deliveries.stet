@@ -162,7 +162,7 @@ fn size_as_sent(body: [u8]) -> Int {
 
 fn has_blank_line(bytes: [u8]) -> Bool { bytes.contains("\n\n") or bytes.contains("\n\r\n") }
 
-// Drops the blank line that a mailer writes last. Returns none if there isn't one.
+// Drops the blank line that a delivery agent writes last. Returns none if there isn't one.
 fn without_closing_line(bytes: [u8]) -> [u8]? {
   if bytes.ends_with("\n\n") { return bytes[..bytes.size - 1] }
   if bytes.ends_with("\n\r\n") { return bytes[..bytes.size - 2] }

@@ -85,8 +85,8 @@ test "Content-Length passes a whole message, whoever counted it, and catches its
 ) {
   ending = each("\n", "\r\n")
   body = lines.map(line => "{line.stored}{ending}").join("")
-  by_mailer = "{from_line}Content-Length: {body.size}\n\n{body}{ending}"
-  expect kind_of(by_mailer) is :post
+  by_agent = "{from_line}Content-Length: {body.size}\n\n{body}{ending}"
+  expect kind_of(by_agent) is :post
 
   sent = lines.map(line => "{line.sent}\r\n").join("")
   by_sender = "{from_line}Content-Length: {sent.size}\n\n{body}{ending}"

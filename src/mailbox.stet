@@ -1,5 +1,5 @@
-// The shared mailbox file, and the locks that keep mailers out of it. Mailers differ in which lock
-// they use, so this takes all three: flock, fcntl and the file MAILBOX.lock.
+// The shared mailbox file, and the locks that keep delivery agents out of it. They differ in which
+// lock they use, so this takes all three: flock, fcntl and the file MAILBOX.lock.
 import file_details
 import io
 import system { Disk }
@@ -8,7 +8,7 @@ import unix { FileControl, Process }
 
 const retry_interval = 100ms
 
-// Mailers break a dot lock after 5 to 17 minutes, on the guess that its owner has died.
+// Delivery agents break a dot lock after 5 to 17 minutes, on the guess that its owner has died.
 const stale_lock_age = 20m
 
 // This follows the process ID in this program's dot locks.
@@ -88,7 +88,8 @@ pub fn Mailbox.cut_to(self, size: Size, seen_size: Size) -> Bool {
   true
 }
 
-// Takes all the locks or none, so that a mailer that takes them in another order can't deadlock.
+// Takes all the locks or none, so that a delivery agent that takes them in another order can't
+// deadlock.
 fn try_lock(location: Location) -> Mailbox? {
   // A Mailbox is only returned with all its locks, each exclusive.
   claim if succeeds and result is not none {
@@ -126,7 +127,8 @@ fn try_lock(location: Location) -> Mailbox? {
   none
 }
 
-// A dot lock goes by a name, and mailers may know a linked mailbox by the link's or by its own.
+// A dot lock goes by a name, and delivery agents may know a linked mailbox by the link's or by its
+// own.
 fn dot_lock_paths(path: Path) -> List<Path> {
   target = file_details.resolve_link(path)
   if target.display() == path.display() {
@@ -182,7 +184,7 @@ fn release_dot_locks(paths: [Path]) {
   for path in paths { remove_own_dot_lock(path) }
 }
 
-// A mailer may have taken the lock for stale, and put its own there.
+// A delivery agent may have taken the lock for stale, and put its own there.
 fn remove_own_dot_lock(path: Path) {
   tasks.uncanceled(forever, () => if dot_lock_contents(path) == own_dot_lock().bytes {
     io.remove(path)

@@ -36,7 +36,7 @@ test "a failure releases the dot lock" {
   expect Fs.files.keys() == ["mbox"]
 }
 
-test "either of a mailer's kernel locks keeps the program out" {
+test "either of a delivery agent's kernel locks keeps the program out" {
   other = io.open_to_write("mbox")
   if each(true, false) {
     expect FileControl.flock(other.handle, :shared) == :done
@@ -59,25 +59,25 @@ fn linked_name(choice: Int) -> Path {
   names[choice]
 }
 
-test "by any name, the program and a mailer that uses that name or the file's own take turns" {
+test "by any name, the program and an agent that uses that name or the file's own take turns" {
   path = linked_name(each(0..5))
   linked = Location { path }
-  mailer_lock: Path = if each(true, false) { "{path}.lock" } else { "mbox.lock" }
+  agent_lock: Path = if each(true, false) { "{path}.lock" } else { "mbox.lock" }
   files = Fs.files.keys()
 
   with_locks(linked, 0s, _ => {
-    expect io.save_new(mailer_lock, "4711\n") fails io.Error { reason: :exists, .. }
+    expect io.save_new(agent_lock, "4711\n") fails io.Error { reason: :exists, .. }
   })
 
-  io.save_new(mailer_lock, "4711\n")
+  io.save_new(agent_lock, "4711\n")
   expect with_locks(linked, 1s, _ => {}) fails io.Error { reason: :busy, .. }
-  expect io.read(mailer_lock) == "4711\n".bytes
+  expect io.read(agent_lock) == "4711\n".bytes
 
-  io.remove(mailer_lock)
+  io.remove(agent_lock)
   expect Fs.files.keys() == files
 }
 
-test "a mailer's dot lock is respected until it's stale" {
+test "a delivery agent's dot lock is respected until it's stale" {
   io.save("mbox.lock", "4711\n")
   expect lock_briefly(2s) fails io.Error { reason: :busy, .. }
   expect io.read("mbox.lock") == "4711\n".bytes
@@ -92,7 +92,7 @@ test "the dot lock of a run that crashed is taken over at once" {
   expect Fs.files.keys() == ["mbox"]
 }
 
-test "a dot lock that a mailer has taken over isn't removed" {
+test "a dot lock that a delivery agent has taken over isn't removed" {
   with_locks(location(), 0s, _ => io.save("mbox.lock", "4711\n"))
   expect Fs.files.has("mbox.lock")
 }

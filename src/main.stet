@@ -46,6 +46,8 @@ data Options {
   skip: List<Int>,         // give up sending issue N
 }
 
+// The comments in `Options` are the help. In that of --no-dot-lock, "mailer" means a delivery
+// agent. Everywhere else, it's the program that sends the issues.
 Options is cli.Cli {
   mailbox as "MAILBOX",
   folder as "FOLDER",

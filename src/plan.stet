@@ -12,7 +12,7 @@ pub data Policy { max_size: ByteCount, max_age: Duration }
 
 pub data Plan { issues: List<[Entry]>, waiting: [Entry] }
 
-// A mailer that's set to another time zone can date a post up to this far ahead.
+// A delivery agent that's set to another time zone can date a post up to this far ahead.
 const max_clock_lead = 26h
 
 // Cuts posts that are in reading order into all the issues that are due.

@@ -1,7 +1,7 @@
 // Takes published posts out of the mailbox, in steps that can be resumed after a crash.
 //
-// The mailbox is changed in place. A mailer may already have it open while it waits for the lock,
-// and would deliver into a deleted file if a new one were renamed over it. So a removal
+// The mailbox is changed in place. A delivery agent may already have it open while it waits for the
+// lock, and would deliver into a deleted file if a new one were renamed over it. So a removal
 // 1. overwrites the old contents with the posts that stay, followed by filler,
 // 2. records that it has done so, and
 // 3. cuts off the filler.

@@ -1,4 +1,4 @@
-// The line that a mailer writes before each message in a mailbox, such as
+// The line that a delivery agent writes before each message in a mailbox, such as
 // "From ann@example.org Tue Jan  5 21:30:00 2027". There are three kinds:
 // - A dated one begins its line, like that one.
 // - An undated one begins its line and has just the sender. It counts only if a header follows.
@@ -52,8 +52,8 @@ pub fn begins_quoted(bytes: [u8]) -> Bool {
   quotes > 0 and bytes[quotes..].starts_with(marker)
 }
 
-// A message that one mailer pipes to another can keep its earlier separators, quoted, above its
-// header. Returns what follows them.
+// A message that one delivery agent pipes to another can keep its earlier separators, quoted, above
+// its header. Returns what follows them.
 pub fn skip_earlier(message: [u8]) -> [u8] {
   var rest = message
   while begins_quoted(rest) and rest.cut('\n').1 is some(next) { rest = next }

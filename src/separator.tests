@@ -1,7 +1,7 @@
 const header = "Subject: Saturn\n"
 const usual = "From ann@example.org Tue Jan  5 21:30:00 2027"
 
-test "the separators that mailers write are found" {
+test "the separators that delivery agents write are found" {
   line = each(
     usual,
     "{usual}\r",
@@ -150,6 +150,6 @@ test "in mid-line, a date makes a separator just if every word belongs in it" (
   }
 }
 
-test "at the start of a line, where a mailer would have quoted prose, a date may have other words" {
+test "at the start of a line, where prose would have been quoted, a date may have other words" {
   expect find("From a Sat Jan 9 18:30 {each("local 2027", "2027 remote")}", header) == 0
 }

@@ -98,7 +98,7 @@ pub fn commit_due(
   stage_issues(planned.issues, rules, now, edit archive, edit report)
 
   if planned.waiting.size < found.size {
-    // Recovery counts on finding these contents again, even if a mailer didn't sync them.
+    // Recovery counts on finding these contents again, even if a delivery agent didn't sync them.
     locked.sync()
     archive.commit(Pending {
       mailbox: real_path,

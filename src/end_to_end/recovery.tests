@@ -119,7 +119,7 @@ type TornSize = Int where 1 <= it < fresh_post_size
 type KillPoint = Int where 1 <= it <= 120
 type History = List<Event> where it.size <= 16
 
-// What mailers have delivered. `replies` pairs each reply with the post that it answers.
+// What delivery agents have delivered. `replies` pairs each reply with the post that it answers.
 data Delivered { messages: List<Text> = [], replies: List<(Int, Int)> = [], torn: Text = "" }
 
 // Returns the next message's delivery.

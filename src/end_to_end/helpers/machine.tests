@@ -19,7 +19,7 @@ pub fn with_mailbox(contents: Str, scene: fn()) {
   )
 }
 
-// Appends to the mailbox as a mailer does, durably and in place.
+// Appends to the mailbox as a delivery agent does, durably and in place.
 pub fn deliver(message: Str) {
   main_host().run_function(() => {
     file = io.open_to_write("mbox")

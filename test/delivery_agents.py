@@ -1,5 +1,5 @@
 #!/usr/bin/env python3
-"""Mailers deliver under each kind of lock, while the built program runs and is killed at random.
+"""Delivery agents use each kind of lock, while the built program runs and is killed at random.
 
 Python's own mail parser then reads the issues.
 """
@@ -12,7 +12,7 @@ import subprocess
 import time
 from pathlib import Path
 
-MAILERS, POSTS_EACH = 3, 120
+AGENTS, POSTS_EACH = 3, 120
 
 
 def body(name):
@@ -43,7 +43,7 @@ def take_dot_lock(path):
             time.sleep(0.002)
 
 
-def mailer(mailbox, lock, sender):
+def agent(mailbox, lock, sender):
     for number in range(POSTS_EACH):
         name = f"{sender}.{number}"
         header = f"Message-ID: <{name}@club>\nSubject: {name}\n"
@@ -57,22 +57,22 @@ def check(lock):
     mailbox, folder = Path(lock), Path(f"{lock}-issues")
     mailbox.touch()
     command = [os.environ["PROGRAM"], mailbox, folder, "--max-size", "2K"]
-    mailers = [
-        multiprocessing.Process(target=mailer, args=(mailbox, lock, sender), daemon=True)
-        for sender in range(MAILERS)
+    agents = [
+        multiprocessing.Process(target=agent, args=(mailbox, lock, sender), daemon=True)
+        for sender in range(AGENTS)
     ]
-    for process in mailers:
+    for process in agents:
         process.start()
 
     deadline = time.monotonic() + 60
-    while any(process.is_alive() for process in mailers):
-        assert time.monotonic() < deadline, "the mailers are stuck"
+    while any(process.is_alive() for process in agents):
+        assert time.monotonic() < deadline, "the agents are stuck"
         run = subprocess.Popen(command, stdout=subprocess.DEVNULL)
         if random.random() < 0.95:  # Some runs have to finish, to clear a killed run's dot lock.
             time.sleep(random.uniform(0, random.choice([0.01, 0.05])))
             run.kill()
         assert run.wait() in (0, -9)
-    assert all(process.exitcode == 0 for process in mailers)
+    assert all(process.exitcode == 0 for process in agents)
     subprocess.run(command + ["--max-age", "0s"], check=True, stdout=subprocess.DEVNULL)
 
     seen = []
@@ -86,7 +86,7 @@ def check(lock):
             assert post["Subject"] in contents.get_payload()
             assert post["In-Reply-To"] is None or post["In-Reply-To"] in seen
             seen.append(post["Message-ID"])
-    assert len(seen) == len(set(seen)) == MAILERS * POSTS_EACH, f"{lock}: {len(seen)} posts"
+    assert len(seen) == len(set(seen)) == AGENTS * POSTS_EACH, f"{lock}: {len(seen)} posts"
     assert mailbox.read_bytes() == b""
 
 
