@@ -28,7 +28,7 @@ pub type Date { words: List<[u8]>, relay: List<[u8]> }
 
 // Reads anything that has the shape of a date: a weekday, a month, a day and a time, and then a
 // year among up to three more words.
-pub fn parse_loose(text: [u8]) -> Date? {
+pub inline fn parse_loose(text: [u8]) -> Date? {
   var words = List<[u8]>(), relay = List<[u8]>()
   for word in text.words() {
     if relay.is_empty() and word != "remote".bytes { words.push(word) } else { relay.push(word) }

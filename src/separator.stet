@@ -23,6 +23,7 @@ pub fn find(line: [u8], following: [u8]) -> Size? {
     return if starts_with_header(following) and not is_quoting(line[..at]) { at } else { none }
   }
 
+  if not line.starts_with(marker) { return none }
   if is_dated(line) { return 0 }
   if is_undated(line) and starts_with_header(following) { return 0 }
   none
@@ -30,7 +31,7 @@ pub fn find(line: [u8], following: [u8]) -> Size? {
 
 // Prose is quoted only at the start of a line, so elsewhere the date has to be strict.
 fn last_in_mid_line(line: [u8]) -> Size? {
-  for at in reverse 1..line.size {
+  for at in reverse 1..line.size - marker.size {
     if line[at] == 'F' and date_of(line[at..], dates.parse_strict) is not none { return at }
   }
 
@@ -39,7 +40,8 @@ fn last_in_mid_line(line: [u8]) -> Size? {
 
 fn is_dated(line: [u8]) -> Bool { date_of(line, dates.parse_loose) is not none }
 
-fn is_undated(line: [u8]) -> Bool { line.starts_with(marker) and line.words().count() == 2 }
+// The two words are "From" and the sender.
+fn is_undated(line: [u8]) -> Bool { line.words().count() == 2 }
 
 // Returns the time of delivery, if the separator gives a valid one.
 pub fn arrival(line: [u8], local: zone.Zone) -> Moment? {
