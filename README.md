@@ -1,39 +1,45 @@
 # digest
 
-Drains a mailing list's mailbox file into numbered digest issues, on Linux. It locks the mailbox, groups replies into conversations, publishes each issue that's due with a contents list, and removes those posts. It can also send the issues to the members. Run it from cron as often as you like. After a crash, just run it again.
+This Linux program makes a mailing list's digest, for members who would rather get one bundle of recent posts than each post by itself.
+
+The posts pile up in one mailbox file. Each run locks that mailbox, groups replies into conversations, and works out which posts are due. It publishes those in a folder as numbered *issues*, each with a contents list, and removes them from the mailbox. A message that was only half delivered is set aside in a file of its own. The program can also send the issues to the members. Run it from cron as often as you like, and after a crash, just run it again.
+
+It works with two other kinds of program. A *delivery agent*, such as procmail, appends mail to the mailbox. The *mailer*, such as sendmail, sends the issues.
 
 ## Try it
-Build it with `stet build`, which writes tmp/main.
+Run these commands in the project's folder. They build the program as tmp/main, write a small mailbox and make a digest of it. The mailbox has a reply, the post that it answers, and a message that was cut off.
 
 ```sh
+stet build
 cat > tmp/club <<'MAIL'
-From bob@example.org Tue Jan  5 22:10:00 2027
+From bob@example.org Tue Jan  5 22:10:00 2021
 From: Bob <bob@example.org>
 Subject: Re: Saturn
 In-Reply-To: <1@example.org>
 
 Titan too.
 
-From ann@example.org Tue Jan  5 22:11:00 2027
+From ann@example.org Tue Jan  5 22:11:00 2021
 From: Ann Lee <ann@example.org>
 Subject: Saturn
 Message-ID: <1@example.org>
 
 The rings are opening again.
 
-From cy@example.org Tue Jan  5 23:00:00 2027
+From cy@example.org Tue Jan  5 23:00:00 2021
 Subject: M42
 
 The seeing was
 MAIL
 tmp/main tmp/club tmp/issues --title 'Observing reports'
 ```
+The posts are more than a day old, so they're due, and the last command prints this:
 ```text
 set aside incomplete-0001.mbox (it ends in its body)
 published issue-0001.eml (2 posts)
 0 posts waiting
 ```
-tmp/issues/issue-0001.eml is a MIME digest with no addresses. It has each post in full, with all its header fields, after this list:
+The mailbox is now empty, and both files are in tmp/issues. issue-0001.eml is a MIME digest with no addresses. It has each post in full, with all its header fields, after this list:
 ```text
 Observing reports, issue 1
 2 posts in 1 conversation
@@ -42,21 +48,40 @@ Observing reports, issue 1
   2.   Re: Saturn (Bob)
 ```
 
-| `digest MAILBOX FOLDER` | Default | |
+## What's proved, and what's only tested
+Stet's compiler proves these things about any one run, whatever the mailbox holds:
+- The run assigns each message that it finds to just one place: an issue, a set-aside file or the mailbox. What's set aside or left waiting keeps every byte.
+- A reply doesn't come before a waiting post whose ID it names, unless they answer each other in a circle.
+- A conversation that fits in an issue isn't split, and no post that's found to be overdue or urgent is left waiting.
+- Mail leaves the mailbox only after publishing has ended without an error. Removing it overwrites nothing that the run hasn't read or written itself, and a recovery keeps what has been appended.
+- The unsent issues that the run finds go to the mailer whole and in order. Each stays unsent until the mailer takes it or you skip it.
+
+These things are only tested:
+- The mail and the options are read correctly. That includes where a message begins, whether it's complete, and what its IDs, date and sender are.
+- A run ends and succeeds, and its files appear under the right names. A mail program can read each issue and its contents list.
+- The locks keep delivery agents and other runs out.
+- Over many runs, with kills, power cuts and disk failures among them, each post is published once and each issue is sent.
+
+"Limits" lists the cases that are known to go wrong, and "The proofs in detail" says just where each proof stops.
+
+## Options and exit codes
+The command is `digest MAILBOX FOLDER`, and it takes these options.
+
+| Option | Default | Meaning |
 |-|-|-|
 | `--title TEXT` | Digest | What the issues are called |
 | `--max-size SIZE` | 64K | The mail that fills an issue, counted as the mailbox stores it |
 | `--max-age TIME` | 24h | How long a post may wait. `0s` publishes everything |
 | `--urgent ADDRESS` | | Publish the posts from this address at once. It may be repeated |
 | `--wait TIME` | 30s | How long to wait for the folder's lock, and then for the mailbox's |
-| `--no-dot-lock` | | Don't use .lock files, as when you can't write in the mailbox's folder |
+| `--no-dot-lock` | | Don't use .lock files, as when you can't write in the mailbox's folder. Every delivery agent then has to take an fcntl or flock lock (`--help` calls them mailers here) |
 | `--abandon` | | See "Crashes" |
 | `--mailer PROGRAM`, `--from ADDRESS`, `--to ADDRESS` | | Together, they turn sending on |
 | `--reply-to ADDRESS` | | Where replies to a sent issue go |
 | `--send-wait TIME` | 5m | How long the mailer may take over each issue |
 | `--skip N` | | Give up sending issue N |
 
-It exits with 0 on success, 75 if a lock stayed busy or the mailer didn't take an issue, 2 for a wrong option and 1 for any other failure. Published files may be moved out of FOLDER at any time, sent or not. Leave its hidden files, which keep the numbering, the recovery and the unsent issues. The folder's files follow the umask, even if the mailbox is private.
+It exits with 0 on success, 75 if a lock stayed busy or the mailer didn't take an issue, 2 for a wrong option and 1 for any other failure, apart from the two in "Limits". Published files may be moved out of FOLDER at any time, sent or not. Leave its hidden files, which keep the numbering, the recovery and the unsent issues. The folder's files follow the umask, even if the mailbox is private.
 
 ## What goes in an issue
 An issue is due when the waiting mail would fill one, or when a post has waited for `--max-age`. Conversations go in the order that they began, until the next doesn't fit. Only a conversation that's too large for any issue is split. A post that's too large gets an issue of its own.
@@ -92,12 +117,20 @@ A complete delivery has a `From ` line, a header, a blank line, a body and a clo
 If the members' address also delivers to the mailbox, each sent issue comes back. A complete delivery whose own Message-ID ends in `@digest.invalid` is such an issue, and not a post. It's moved, byte for byte, to the next `incomplete-NNNN.mbox`, with the reason `it's an issue that came back`. That holds whatever its age or sender, with sending on or off. An issue that's cut off on its way back is reported like any other incomplete delivery. A reply to an issue is an ordinary post.
 
 ## Crashes
-Mailers have to take at least one of the three locks that the program takes: fcntl, flock or MAILBOX.lock. If MAILBOX is a symbolic link, there's a .lock beside the link and another beside the file. The mailbox is rewritten in place, so it keeps its owner and mode, and a mailer may already have it open. After a kill or a power cut it may be half rewritten. Mail can still be appended, and the next run finishes the job and keeps that mail. Mailers that use MAILBOX.lock may have to wait for that run. The next run that succeeds also leaves no half-saved file of the killed one in FOLDER, with sending on or off. Files that the program didn't make stay.
+Delivery agents have to take at least one of the three locks that the program takes: fcntl, flock or MAILBOX.lock. If MAILBOX is a symbolic link, there's a .lock beside the link and another beside the file. The mailbox is rewritten in place, so it keeps its owner and mode, and a delivery agent may already have it open. After a kill or a power cut it may be half rewritten. Mail can still be appended, and the next run finishes the job and keeps that mail. Delivery agents that use MAILBOX.lock may have to wait for that run. The next run that succeeds also leaves no half-saved file of the killed one in FOLDER, with sending on or off. Files that the program didn't make stay.
 
 Don't edit the mailbox in between. If the next run finds that someone has, it leaves the mailbox alone and fails. To go on, delete from the mailbox the posts that are already in issues, and run once with `--abandon`. That saves the posts that were to stay as `rescued-NNNN.mbox`. Append any that the mailbox has lost.
 
 ## Limits
 **An issue can be sent twice.** If a kill, a power cut or a disk failure comes while an issue is being handed over, it's unknown whether the mailer took it, so it's sent again with the same Message-ID. So is one that a mailer had queued before it failed or was stopped.
+
+**Don't replace FOLDER while the mailer runs.** That leaves the sent issue unsent in the old folder, so a later run on that folder sends it again.
+
+**Nothing is kept from the members.** A post's `Bcc:` field reaches them. So do a post that a mail reader has marked as deleted (`X-Status: D`), and an IMAP server's internal message ("FOLDER INTERNAL DATA").
+
+**A wrong file that quotes a delivery is drained like a mailbox.** A copy of this page would be, if it were named as MAILBOX.
+
+**`--urgent` can misread a malformed `From:`.** With `--urgent u@x`, `Ann Lee; Secretary <u@x>` and `<u@x> via <list@x>` aren't urgent, and `<bob@x> on behalf of <u@x>` is.
 
 **An issue that comes back is known only by its Message-ID.** A bounce or a forward that has another is still a post, and is published with the issue inside it. Another folder's issue is set aside too, so one digest can't be fed into another.
 
@@ -116,15 +149,20 @@ Don't edit the mailbox in between. If the next run finds that someone has, it le
 - The first part of a message that has a line ending in a dated `From ` line, and a header field on the next line. It looks like two deliveries. **The rest of that line, from `From ` on, is dropped,** and what follows it is published. Pasting a message's source with a space before its `From ` does this, and so does `When: From dusk Sat Jan 9 18:30 2027` above `Where: Hill Farm`.
 
 **The mailbox's form.** The program expects mboxrd quoting, and lines of the form `From SENDER DATE`, with a date such as `Tue Jan  5 21:30:00 2027` or with none.
-- If your mailer leaves `>From ` as it is (mboxo), such a line loses a `>` in the issue.
+- If your delivery agent leaves `>From ` as it is (mboxo), such a line loses a `>` in the issue.
 - If it quotes nothing and relies on Content-Length (mboxcl2), a message with a dated `From ` line in its body is split there.
 - A `From ` line of another form, such as one with `ann at club` or `Tue, 5 Jan 2027`, is taken for text, so its message is published as the tail of the post before.
+- `CST` and `PST` in a `From ` line always mean the US zones, even where they're the local zone's name. So a post that's dated `CST` in Shanghai waits 14 hours too long.
 
 **A mailbox that's moved after a crash.** Every run on that folder fails, even with `--abandon`. Move the mailbox back to its old name, which a run with the new name prints, and run once to finish the recovery. Then it can be moved.
 
 **Posts that answer each other in a circle** all go in the same issue, whatever its size, and one of them has to come first.
 
-## What's proved, and what's tested
+**A FOLDER that ends in `/.` is refused,** with exit code 1. Leave off the dot.
+
+**Two failures have other exit codes.** A run with an unknown `TZ` exits with 2. One that can't write its report, as to a log on a full disk, exits with 101, though it has done its work.
+
+## The proofs in detail
 The proofs cover every input, one run at a time. A run saves its new files under hidden names, *commits* them by recording them in the folder, and then gives them their real names and removes their mail from the mailbox.
 
 All the rules share these gaps, which are only tested:
@@ -145,7 +183,7 @@ All the rules share these gaps, which are only tested:
 | **Publishing.** Files are saved durably before they're committed. Only a committed file is given its name, and never over another file. One is discarded only if it's uncommitted, or is a second name for the published file. A new file's number is above every one of its kind in the folder's record. | That the folder's record reads back, and that numbers go on from the files in the folder. |
 | **Clearing up.** A run that succeeds has looked for a killed run's leftovers. That removes only `.sending` and files whose names begin with two dots, so never the folder's record, a copy, or a staged or published file. | That it finds every leftover, and spares other programs' files. Tests kill a run at each file operation. |
 | **Removal.** Whatever the mailbox holds, removing posts overwrites only bytes that were read or written for that removal, and cuts off only zeros. If those bytes are intact after a crash, the removal goes on, and keeps what has been appended. The mailbox is changed only after publishing has ended without an error. A step is recorded as done only once it's synced. A removal is given up only with `--abandon`, and only if the mailbox isn't as a crash could have left it. | What a crash or a power cut can leave on the disk, and what `--abandon` rescues. |
-| **Locks.** A run gets the mailbox only after it has taken the flock and fcntl locks, and its dot locks if it uses them. | What the dot locks are named and which are stale, that it holds the locks to the end, that they keep mailers out, and that the folder's lock keeps other runs out. test/mailers.py races the built program against mailers of each kind, and kills it at random. |
+| **Locks.** A run gets the mailbox only after it has taken the flock and fcntl locks, and its dot locks if it uses them. | What the dot locks are named and which are stale, that it holds the locks to the end, that they keep delivery agents out, and that the folder's lock keeps other runs out. test/delivery_agents.py races the built program against agents of each kind, and kills it at random. |
 | **What's to be sent.** An issue is committed along with a durable copy if sending is on. No other file is given a copy. Publishing discards a copy only if its issue is uncommitted. | That the copies are found again, that an uncommitted one is always discarded, and that Message-IDs differ. |
 | **Sending.** A run sends only after it has finished with the mailbox. It hands over the unsent issues that it finds, lowest first, and leaves none out unless one fails or it's told to stop. The mailer's input is a file that already has the address lines and the whole copy. A run removes an unsent issue's copy only if the mailer exited with 0 or `--skip` names it, and in the first case it always tries to. | That the mailbox is unlocked by then, so that mail can be delivered while the mailer runs. Which addresses are allowed, the header lines, the mailer's arguments, stopping it, refusing a skip, and the output. test/sending.py runs real mailers. |
 
