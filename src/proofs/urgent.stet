@@ -98,6 +98,7 @@ proof fn marked_are_needed(
     chain_stays_in_conversation(posts, entries, start, end)
   }
 
+  // So each marked post is in a conversation that has an urgent one.
   prove every entry in entries {
     if marks[entry.post.position] {
       any notice in entries {
@@ -106,6 +107,7 @@ proof fn marked_are_needed(
     }
   }
 
+  // If that conversation fits in an issue, all of it is marked.
   prove every member in entries {
     every other in entries {
       if marks[member.post.position]
