@@ -53,8 +53,8 @@ Stet's compiler proves these things about any one run, whatever the mailbox hold
 - The run assigns each message that it finds to just one place: an issue, a set-aside file or the mailbox. What's set aside or left waiting keeps every byte.
 - A reply doesn't come before a waiting post whose ID it names, unless they answer each other in a circle.
 - A conversation that fits in an issue isn't split, and no post that's found to be overdue or urgent is left waiting.
-- Mail leaves the mailbox only after publishing has ended without an error. Removing it overwrites nothing that the run hasn't read or written itself, and a recovery keeps what has been appended.
-- The unsent issues that the run finds go to the mailer whole and in order. Each stays unsent until the mailer takes it or you skip it.
+- Mail leaves the mailbox only after publishing has ended without an error. Removing it overwrites only bytes that were read or written for that removal. A recovery that finds those intact keeps the mail that has been appended.
+- With sending on, the unsent issues that the run finds go to the mailer whole and in order, until one fails or the run is stopped. Each stays unsent unless the mailer takes it or you skip it.
 
 These things are only tested:
 - The mail and the options are read correctly. That includes where a message begins, whether it's complete, and what its IDs, date and sender are.
