@@ -9,6 +9,7 @@ import ./helpers/posts { fresh_post, fresh_post_size, torn }
 
 test "whatever fails, each message comes out once, with those that arrive afterward"
     with scenarios {
+  set_time_limit(120s)
   with_busy_mailbox(() => {
     _ = simulate(() => run_command(busy_command))
     later: List<Text> = each([], ["c"], ["c", "d", "e", "f"])
